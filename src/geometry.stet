@@ -1,0 +1,98 @@
+// Exact distances on the site plan. Lengths are whole hundredths of a foot, so no rounding error
+// can decide whether something is far enough away.
+part proofs/geometry
+
+pub type Feet = Decimal(2)
+
+// Within this range the square of any distance fits in an Int.
+pub type Coordinate = Feet where -10_500_000 <= it <= 10_500_000
+pub type Distance = Feet where 0 <= it <= 31_000_000
+
+// x grows to the east, and y to the north.
+pub data Point { x: Coordinate, y: Coordinate }
+pub data Segment { from: Point, to: Point }
+
+// The spot that lies `part / whole` of the way along a segment.
+pub spec data Fraction { part: Int, whole: Int }
+
+// Whether that spot of the segment is less than `limit` hundredths of a foot from `point`. This is
+// Pythagoras's theorem, with both sides scaled by `whole` so that nothing is divided.
+pub spec fn is_near_at(segment: Segment, along: Fraction, point: Point, limit: Int) -> Bool {
+  Fraction { part, whole } = along
+  east = (segment.from.x.units - point.x.units) * whole
+    + (segment.to.x.units - segment.from.x.units) * part
+  north = (segment.from.y.units - point.y.units) * whole
+    + (segment.to.y.units - segment.from.y.units) * part
+  whole > 0
+    and 0 <= part <= whole
+    and limit > 0
+    and east * east + north * north < limit * limit * whole * whole
+}
+
+// Whether any spot of the segment is less than `limit` hundredths of a foot from `point`.
+pub spec fn is_near(segment: Segment, point: Point, limit: Int) -> Bool {
+  any along: Fraction { is_near_at(segment, along, point, limit) }
+}
+
+// The dot product of the steps from `origin` to `a` and to `b`.
+fn dot(origin: Point, a: Point, b: Point) -> Int {
+  (a.x.units - origin.x.units) * (b.x.units - origin.x.units)
+    + (a.y.units - origin.y.units) * (b.y.units - origin.y.units)
+}
+
+// Their cross product, which is positive if `b` is to the left of the step to `a`.
+fn cross(origin: Point, a: Point, b: Point) -> Int {
+  (a.x.units - origin.x.units) * (b.y.units - origin.y.units)
+    - (a.y.units - origin.y.units) * (b.x.units - origin.x.units)
+}
+
+// The square of the distance from `point` to the nearest spot of the segment, rounded down.
+fn Segment.squared_distance(self, point: Point) -> Int {
+  along = dot(@from, @to, point)
+  if along <= 0 { return dot(@from, point, point) }
+
+  squared_length = dot(@from, @to, @to)
+  if along >= squared_length { return dot(@to, point, point) }
+
+  across = i128(cross(@from, @to, point))
+  Int(across * across / squared_length)
+}
+
+// The distance from `point` to the nearest spot of the segment, rounded down.
+pub fn Segment.distance(self, point: Point) -> Distance {
+  claim every limit: Int { is_near(self, point, limit) == (result.units < limit) } by {
+    near_means_short(self, point, limit)
+  }
+
+  Feet.units(@squared_distance(point).isqrt())
+}
+
+// Whether the walls, which form a closed outline, go around `point`. This counts windings, so a
+// part that an outline encloses twice is still inside. A point on a wall may count either way.
+pub fn surrounds(walls: [Segment], point: Point) -> Bool {
+  walls.sum(wall => wall.winding(point)) != 0
+}
+
+// 1 if the segment crosses the ray due east of `point` going north, -1 going south, or else 0.
+fn Segment.winding(self, point: Point) -> Int {
+  side = cross(@from, @to, point)
+  if @from.y <= point.y < @to.y and side > 0 { return 1 }
+  if @to.y <= point.y < @from.y and side < 0 { return -1 }
+  0
+}
+
+// The segments that join each point to the next.
+pub fn path(points: [Point]) -> List<Segment> {
+  require points.size >= 1
+  claim result.size == points.size - 1
+  claim every i, segment in result { segment == Segment { from: points[i], to: points[i + 1] } }
+
+  List.filled_by(points.size - 1, i => Segment { from: points[i], to: points[i + 1] })
+}
+
+// The same, with one more from the last corner back to the first.
+pub fn outline(corners: [Point]) -> List<Segment> {
+  require corners.size >= 1
+
+  path(corners) + [Segment { from: corners[corners.size - 1], to: corners[0] }]
+}

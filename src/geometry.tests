@@ -1,0 +1,49 @@
+import vectors { Vec3 }
+import extra/space/shapes
+
+fn at(x: Coordinate, y: Coordinate) -> Point { Point { x, y } }
+
+test "the nearest spot is beside the point, or else an end" {
+  fence = Segment { from: at(0, 0), to: at(100, 0) }
+  expect fence.distance(at(40, 7.25)) == 7.25
+  expect fence.distance(at(40, 0)) == 0
+  expect fence.distance(at(-3, 4)) == 5
+  expect fence.distance(at(105, -12)) == 13
+}
+
+test "a distance is rounded down" {
+  expect Segment { from: at(0, 0), to: at(10, 10) }.distance(at(0, 4)) == 2.82
+}
+
+test "a segment may be a single point" {
+  expect Segment { from: at(1, 1), to: at(1, 1) }.distance(at(4, 5)) == 5
+}
+
+test "the farthest corners don't overflow" {
+  diagonal = Segment { from: at(-10_500_000, -10_500_000), to: at(10_500_000, 10_500_000) }
+  expect diagonal.distance(at(10_500_000, -10_500_000)) == 14_849_242.40
+  expect Segment { ..diagonal, to: diagonal.from }.distance(diagonal.to) == 29_698_484.80
+}
+
+fn Point.vector(self) -> Vec3<F64> { Vec3 { x: F64(@x), y: F64(@y), z: 0.0 } }
+
+test "distances agree with the library's, which uses floats" (segment: Segment, point: Point) {
+  from = segment.from.vector()
+  nearest = shapes.closest_point_on_segment(point.vector(), from, segment.to.vector())
+  lost = (nearest - point.vector()).length() - F64(segment.distance(point))
+  expect -0.000001 < lost < 0.010001
+}
+
+test "an L-shaped outline surrounds its arms and not its notch, in either direction" {
+  corners: List<Point> = [at(0, 0), at(8, 0), at(8, 4), at(4, 4), at(4, 8), at(0, 8)]
+  walls = outline(if each(true, false) { corners } else { corners.reversed() })
+
+  // Some of these are level with a corner.
+  expect surrounds(walls, each(at(2, 2), at(6, 2), at(2, 6), at(2, 4)))
+  expect not surrounds(walls, each(at(6, 6), at(-1, 4), at(-1, 0), at(-1, 8), at(9, 2), at(2, 9)))
+}
+
+test "an outline that's traced twice still surrounds its middle" {
+  corners: List<Point> = [at(0, 0), at(8, 0), at(0, 8)]
+  expect surrounds(outline(corners + corners), at(2, 2))
+}
