@@ -1,0 +1,41 @@
+// What fallout has to stay away from.
+import ./geometry { Distance, Feet, Point, Segment, is_near }
+
+pub table Kind | noun: Str        | min_points: Int {
+  spectators   | "spectator line" | 2
+  building     | "building"       | 3
+}
+
+// A spectator line runs through its points. A building has them as its corners.
+pub data Feature { kind: Kind, name: Text, points: List<Point> }
+  where points.size >= kind.min_points
+
+pub type Separation = Feet where 0 <= it <= 10_000_000
+
+pub data Site { separation: Separation, features: List<Feature> }
+
+// Whether any part of the line, or of a wall, is less than `limit` hundredths of a foot away.
+pub spec fn Feature.comes_within(self, limit: Int, point: Point) -> Bool {
+  last = @points.size - 1
+  (any i in 0..last {
+    is_near(Segment { from: @points[i], to: @points[i + 1] }, point, limit)
+  })
+    or (@kind is :building
+      and is_near(Segment { from: @points[last], to: @points[0] }, point, limit))
+}
+
+// The distance from `point` to the line or to the nearest wall, rounded down.
+pub fn Feature.distance(self, point: Point) -> Distance {
+  claim every limit: Int { @comes_within(limit, point) == (result.units < limit) }
+
+  edges = match @kind {
+    :spectators => geometry.path(@points)
+    :building => geometry.outline(@points)
+  }
+
+  edges.map(edge => edge.distance(point)).min() else panic("a feature has an edge")
+}
+
+pub fn Feature.encloses(self, point: Point) -> Bool {
+  @kind is :building and geometry.surrounds(geometry.outline(@points), point)
+}
