@@ -1,0 +1,116 @@
+// Reads and writes single lines of a plan. The drafts for the editor use the same lines.
+import ./calibers { AimAngle, Caliber, Degrees, Inches }
+import ./fallout { Bearing, PlanCoordinate, Setup }
+import ./geometry { Feet, Point }
+import ./site { Feature, Kind, Separation }
+
+pub data Rack { name: Text, setup: Setup }
+
+pub type Statement = separation(Separation) | feature(Feature) | rack(Rack)
+
+pub type Mistake =
+  | unknown_keyword(Text)
+  | bad_separation
+  | bad_feature(Kind)
+  | bad_rack
+  | bad_name
+  | bad_point(Text)
+  | bad_caliber(Text)
+  | bad_bearing(Text)
+  | bad_angle(Text)
+
+const precision = "with at most 2 decimal places"
+
+pub fn Mistake.message(self) -> Text {
+  match self {
+    :unknown_keyword(word) => "'{word}' isn't separation, spectators, building or rack"
+    :bad_separation => "expected 'separation FEET', from 0 to 10000000, {precision}"
+    :bad_feature(kind) => "expected '{kind.name} NAME' and at least {kind.min_points} X,Y points"
+    :bad_rack => "expected 'rack NAME at X,Y caliber INCHES bearing DEGREES angle DEGREES'"
+    :bad_name => "a name can't have a control character"
+    :bad_point(word) => "'{word}' isn't a point X,Y, each from -10000000 to 10000000, {precision}"
+    :bad_caliber(word) => {
+      sizes = Caliber.all.map(caliber => number(caliber.inches)).join(", ")
+      "'{word}' isn't one of the calibers {sizes}"
+    }
+    :bad_bearing(word) => "'{word}' isn't a bearing from 0 to 360, {precision}"
+    :bad_angle(word) => "'{word}' isn't an angle from 0 to 90, {precision}"
+  }
+}
+
+// Returns none for a line that's blank or only a comment.
+pub fn parse(line: Str) -> Statement? {
+  words = line.cut('#').0.words().list()
+  keyword = try words.first()
+  rest = words[1..]
+  if keyword == "rack" { return :rack(parse_rack(rest)) }
+  if keyword == "separation" { return :separation(parse_separation(rest)) }
+
+  kind = Kind.from_name(keyword) else fail Mistake.unknown_keyword(keyword)
+  :feature(parse_feature(kind, rest))
+}
+
+fn parse_separation(words: [Str]) -> Separation {
+  [word] = words else fail Mistake.bad_separation
+  feet = Feet.read(word) else fail Mistake.bad_separation
+  Separation.of(feet) else fail Mistake.bad_separation
+}
+
+fn parse_feature(kind: Kind, words: [Str]) -> Feature {
+  if words.size < 1 + kind.min_points { fail Mistake.bad_feature(kind) }
+
+  // Without this, a forgotten name would silently use up the first point.
+  if words[0].has(',') { fail Mistake.bad_feature(kind) }
+
+  points = words[1..].map(word => {
+    (x, y) = read_position(word) else fail Mistake.bad_point(word)
+    Point { x, y }
+  })
+
+  Feature { kind, name: parse_name(words[0]), points }
+}
+
+fn parse_rack(words: [Str]) -> Rack {
+  [name, "at", position, "caliber", size, "bearing", bearing, "angle", angle] =
+    words else fail Mistake.bad_rack
+  (x, y) = read_position(position) else fail Mistake.bad_point(position)
+  setup = Setup {
+    x,
+    y,
+    caliber: read_caliber(size) else fail Mistake.bad_caliber(size),
+    bearing: read_bearing(bearing) else fail Mistake.bad_bearing(bearing),
+    angle: read_angle(angle) else fail Mistake.bad_angle(angle),
+  }
+
+  Rack { name: parse_name(name), setup }
+}
+
+fn parse_name(word: Str) -> Text {
+  if word.char_list().any(char => char.is_unsafe_to_print()) { fail Mistake.bad_name }
+  word
+}
+
+fn read_position(word: Str) -> (PlanCoordinate, PlanCoordinate)? {
+  (x, some(y)) = word.cut(',') else return none
+  (try PlanCoordinate.of(try Feet.read(x)), try PlanCoordinate.of(try Feet.read(y)))
+}
+
+fn read_caliber(word: Str) -> Caliber? { calibers.of_size(try Inches.read(word)) }
+fn read_bearing(word: Str) -> Bearing? { Bearing.of(try Degrees.read(word)) }
+fn read_angle(word: Str) -> AimAngle? { AimAngle.of(try Degrees.read(word)) }
+
+// A number as a designer would write it: 12.5 and not 12.50.
+pub fn number<D: Decimal>(value: D) -> Text { value.text().without_trailing_zeros() }
+
+pub fn separation_line(separation: Feet) -> Text { "separation {number(separation)}\n" }
+
+pub fn feature_line(feature: Feature) -> Text {
+  points = feature.points.map(point => "{number(point.x)},{number(point.y)}").join(" ")
+  "{feature.kind.name} {feature.name} {points}\n"
+}
+
+pub fn rack_line(rack: Rack) -> Text {
+  Setup { x, y, caliber, bearing, angle } = rack.setup
+  "rack {rack.name} at {number(x)},{number(y)} caliber {number(caliber.inches)}"
+    + " bearing {number(bearing)} angle {number(angle)}\n"
+}
