@@ -1,0 +1,37 @@
+const site_lines = "separation 50\nspectators lawn -500,0 500,0\nbuilding barn 0,900 9,900 9,909\n"
+const rack_a = "rack A at 0,300 caliber 3 bearing 0 angle 5\n"
+const rack_b = "rack B at 10.5,500 caliber 6 bearing 22.5 angle 40\n"
+
+test "a plan is written back as it was read" {
+  text = site_lines + each("", rack_a, rack_b + rack_a)
+  expect parse(text).format() == text
+}
+
+test "racks may come first, and comments, CR LF and a byte-order mark are ignored" {
+  text = "\u{feff}# The show\n\n{rack_a}{site_lines}".replace("\n", "\r\n")
+  expect parse(text) == parse(site_lines + rack_a)
+}
+
+test "a plan needs one separation and a spectator line" {
+  expect parse("") fails :no_separation
+  expect parse("spectators lawn 0,0 1,0") fails :no_separation
+  expect parse("separation 5\nbuilding barn 0,0 1,0 1,1") fails :no_spectators
+  expect parse(site_lines + "separation 0") fails :bad_line(4, "the separation is given twice")
+}
+
+test "two racks can't share a name" {
+  expect parse(site_lines + rack_a + rack_a) fails :bad_line(5, "there's already a rack A")
+}
+
+test "a mistake is reported with its line" {
+  expect parse("# The show\n\nrack A") fails :bad_line(3, _)
+}
+
+test "a damaged plan is refused, or else reads back the same" (position: u16, new_byte: u8?) {
+  var bytes = copy (site_lines + rack_a + rack_b).bytes
+  index = Int(position) % bytes.size
+  if new_byte is some(byte) { bytes[index] = byte } else { bytes.truncate(index) }
+
+  plan = parse(bytes.utf8_lossy()) catch _ { return }
+  expect parse(plan.format()) == plan
+}
