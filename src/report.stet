@@ -1,0 +1,57 @@
+// What the designer reads. All but the plan's own lines are comments, so that the final layout can
+// be checked again as it is.
+import unicode
+import ./fallout { Setup }
+import ./review { Entry, Review }
+import ./safety { Fault, is_safe }
+import ./site { Site }
+import ./statements { number }
+
+// Each rack's line, below its faults.
+pub fn failures(entries: [Entry]) -> Text {
+  var text = ""
+  for entry in entries {
+    text += "\n"
+    for fault in entry.faults { text += "# {describe(fault, entry.rack.setup)}\n" }
+    text += statements.rack_line(entry.rack)
+  }
+
+  text
+}
+
+fn describe(fault: Fault, setup: Setup) -> Text {
+  match fault {
+    :too_steep => "angle {number(setup.angle)} is over the maximum of"
+      + " {number(setup.caliber.max_angle)} for caliber {number(setup.caliber.inches)}"
+    :too_close(kind, name, shortfall) => "{shortfall} ft short of clearing {kind.noun} {name}"
+  }
+}
+
+// The final layout, and then a table of how each rack passes.
+pub fn final(review: Review) -> Text {
+  proved require every entry in review.entries { is_safe(entry.rack.setup, review.site) }
+
+  var rows: List<List<Text>> = [["rack", "fallout center", "radius", "clearance", "nearest"]]
+  for entry in review.entries { rows.push(row(entry, review.site)) }
+
+  var text = review.layout().format()
+  text += "\n# Every rack passes, with a clearance of at least {number(review.site.separation)} ft.\n"
+  for line in unicode.format_table(rows, [:left, :right, :right, :right]).lines() {
+    text += "# {line}\n"
+  }
+
+  text
+}
+
+fn row(entry: Entry, site: Site) -> List<Text> {
+  circle = fallout.circle(entry.rack.setup)
+  nearest = site.features.min_by(feature => safety.clearance(circle, feature))
+    else panic("a plan has a spectator line")
+  [
+    entry.rack.name,
+    "{circle.center.x},{circle.center.y}",
+    "{circle.radius}",
+    "{safety.clearance(circle, nearest)}",
+    "{nearest.kind.noun} {nearest.name}",
+  ]
+}
