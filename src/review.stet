@@ -1,10 +1,11 @@
 // A plan's racks, each with the verdict on it.
+import ./fallout { Setup }
 import ./plan { Plan }
 import ./safety { Fault, is_safe }
 import ./site { Site }
 import ./statements { Rack }
 
-pub data Entry { rack: Rack, faults: List<Fault> }
+pub data Entry { rack: Rack, faults: List<Fault>, was_corrected: Bool = false }
 
 pub fn Entry.passes(self) -> Bool { @faults.is_empty() }
 
@@ -18,6 +19,35 @@ pub fn Review.new(plan: Plan) -> Review {
 
   entries = plan.racks.map(rack => Entry { rack, faults: safety.faults(rack.setup, plan.site) })
   Review { site: plan.site, entries }
+}
+
+// Whether `later` has the same site and the same racks as `earlier`, in the same order, and each
+// rack that passed is exactly as it was.
+pub spec fn preserves(earlier: Review, later: Review) -> Bool {
+  later.site == earlier.site
+    and later.entries.size == earlier.entries.size
+    and every i, entry in earlier.entries {
+      later.entries[i].rack.name == entry.rack.name
+        and (not is_safe(entry.rack.setup, earlier.site) or later.entries[i] == entry)
+    }
+}
+
+// Gives each failing rack the setup that's under its name, if any, and checks it again.
+pub fn Review.correct(edit self, setups: Map<Text, Setup>) {
+  claim preserves(old self, self)
+  claim every i, entry in old @entries {
+    if not entry.passes() {
+      @entries[i].rack.setup == (setups.get(entry.rack.name) else entry.rack.setup)
+    }
+  }
+
+  @entries = @entries.map(entry => entry.corrected(setups, @site))
+}
+
+fn Entry.corrected(self, setups: Map<Text, Setup>, site: Site) -> Entry {
+  setup = setups.get(@rack.name) else return self
+  if @passes() or setup == @rack.setup { return self }
+  Entry { rack: Rack { ..@rack, setup }, faults: safety.faults(setup, site), was_corrected: true }
 }
 
 pub fn Review.all_pass(self) -> Bool {

@@ -1,0 +1,33 @@
+import ./plan
+
+// A passes, and B and C are 60 ft short.
+fn sample() -> Review {
+  Review(plan.parse("""
+    separation 50
+    spectators lawn -500,0 500,0
+    rack A at 0,300 caliber 3 bearing 0 angle 0
+    rack B at 0,200 caliber 3 bearing 0 angle 0
+    rack C at 0,200 caliber 3 bearing 0 angle 0
+    """))
+}
+
+fn north_by(y: fallout.PlanCoordinate) -> Setup {
+  Setup { x: 0, y, caliber: :three, bearing: 0, angle: 0 }
+}
+
+test "corrected racks are checked again" {
+  var review = sample()
+  review.correct(Map.of_pairs([("B", north_by(260)), ("C", north_by(250))]))
+  expect review.entries.map(entry => entry.was_corrected) == [false, true, true]
+  expect review.failing().map(entry => entry.faults) == [[:too_close(:spectators, "lawn", 10)]]
+
+  review.correct(Map.of_pairs([("B", north_by(0)), ("C", north_by(400))]))
+  expect review.all_pass()
+  expect review.layout().racks.map(rack => rack.setup.y) == [300, 260, 400]
+}
+
+test "a rack that passed, an unknown rack and an unchanged one are left alone" (setup: Setup) {
+  var review = sample()
+  review.correct(Map.of_pairs([("A", setup), ("Z", setup), ("B", north_by(200))]))
+  expect review == sample()
+}
