@@ -1,0 +1,49 @@
+import ./review { Review }
+
+const rack_a = "rack A at 0,300 caliber 3 bearing 0 angle 0\n"
+const rack_b = "rack B at 0,200 caliber 3 bearing 0 angle 0\n"
+const rack_c = "rack C at 0,900 caliber 6 bearing 0 angle 16\n"
+
+// Only A passes.
+fn sample() -> Review {
+  Review(plan.parse("separation 50\nspectators lawn -500,0 500,0\n{rack_a}{rack_b}{rack_c}"))
+}
+
+fn read_sample(text: Str) -> Corrections { read(text, sample().failing()) }
+
+test "a draft has the failing racks with their faults, and no other rack" {
+  text = write(sample().failing(), sample().site, [])
+  expect text.lines().filter(line => line.starts_with("rack")) == [rack_b.trim(), rack_c.trim()]
+  expect text.contains("# 60.00 ft short of clearing spectator line lawn\n{rack_b}")
+  expect text.contains("# angle 16 is over the maximum of 15 for caliber 6\n{rack_c}")
+}
+
+test "an untouched draft changes nothing, whatever it says was ignored" (ignored: List<Text>) {
+  var review = sample()
+  corrections = read_sample(write(review.failing(), review.site, ignored + ["\n{rack_a}"]))
+  expect corrections.setups.keys() == ["B", "C"] and corrections.ignored == []
+
+  review.correct(corrections.setups)
+  expect review == sample()
+}
+
+test "a slip in one line doesn't lose the others" {
+  corrections = read_sample(rack_b.replace("0,200", "0,2o0") + rack_c.replace("16", "15"))
+  expect corrections.setups.keys() == ["C"] and corrections.setups.get("C")?.angle == 15
+  expect corrections.ignored is [explanation] and explanation.contains("'0,2o0' isn't a point")
+}
+
+test "a passed rack, a new rack and the site can't be edited" {
+  corrections = read_sample("separation 0\n" + rack_a + rack_a.replace("A", "Z"))
+  expect corrections.setups.is_empty()
+  expect corrections.ignored == [
+    "'separation 0': the site can't be changed here",
+    "rack A isn't one of the failing racks",
+    "rack Z isn't one of the failing racks",
+  ]
+}
+
+test "neither of two lines for one rack is used" {
+  expect read_sample(rack_b + rack_b.replace("0,200", "0,400"))
+    == Corrections { setups: Map(), ignored: ["rack B has more than one line"] }
+}
