@@ -1,14 +1,17 @@
 // mortars PLAN
 //
-// Checks each rack of a site plan, and prints the layout with a report if they all pass.
+// Checks each rack of a site plan, opens those that fail in the designer's editor, and prints the
+// final layout with a report once they all pass.
 import cli
 import io
 import system
+import ./editing
 import ./plan { Plan }
 import ./report
 import ./review { Review }
 
 // Checks a fireworks show's mortar racks against the spectator lines and buildings on its plan.
+// Racks that fail are opened for correction in $VISUAL or $EDITOR.
 data Options {
   plan: cli.File,  // the site plan, which is only read
 }
@@ -31,10 +34,10 @@ fn print_layout(review: Review) {
 }
 
 fn run(options: Options) {
-  review = Review(read_plan(options.plan.path()))
-  if not review.all_pass() {
-    io.print_error("# Failing:\n{report.failures(review.failing())}")
-    fail Failure.racks_fail("no final layout, since some racks fail")
+  var review = Review(read_plan(options.plan.path()))
+  editing.correct_all(edit review) catch stopped {
+    io.print_error(report.unfinished(review))
+    fail Failure.racks_fail("no final layout: {stopped.message()}")
   }
 
   print_layout(review)

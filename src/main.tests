@@ -1,4 +1,6 @@
 // These tests run the real main on a simulated machine.
+import io
+import system
 import server/scenarios { CommandResult, run_command, start_command }
 
 const site_lines =
@@ -15,9 +17,9 @@ fn with_racks(racks: Str, scene: fn()) {
 test "a layout that passes is printed with its report" with scenarios {
   report = """
     # Every rack passes, with a clearance of at least 50 ft.
-    # rack  fallout center  radius  clearance  nearest
-    # A        0.00,405.00  210.00     195.00  spectator line lawn
-    # B      600.00,500.00  140.00     160.00  building barn
+    # rack  fallout center  radius  clearance  nearest              status
+    # A        0.00,405.00  210.00     195.00  spectator line lawn  as planned
+    # B      600.00,500.00  140.00     160.00  building barn        as planned
     """
   with_racks(safe_a + safe_b, () => {
     expect run_command("show")
@@ -33,14 +35,14 @@ test "the output is a plan that passes again" with scenarios {
   })
 }
 
-test "failing racks are written out with their shortfalls" with scenarios {
+test "without an editor, failing racks are written out with their shortfalls" with scenarios {
   stderr = """
     # Failing:
 
     # angle 16 is over the maximum of 15 for caliber 4
     # 54.00 ft short of clearing spectator line lawn
     {unsafe_c}
-    mortars: no final layout, since some racks fail
+    mortars: no final layout: neither VISUAL nor EDITOR names an editor to correct racks in
 
     """
   with_racks(safe_a + unsafe_c, () => {
@@ -63,5 +65,115 @@ test "a reader that goes away ends the tool with 141" with scenarios {
     process = start_command("show")
     process.close_output()
     expect process.wait_for_exit(1m) == 141
+  })
+}
+
+const unsafe_d = "rack D at 100,200 caliber 3 bearing 0 angle 0\n"
+const mended_c = "rack C at 0,500 caliber 4 bearing 0 angle 15\n"
+const mended_d = "rack D at 100,260 caliber 3 bearing 0 angle 0\n"
+
+// Stands in for the editor. In each round it keeps a copy of the draft, and saves that round's
+// reply in its place. It exits with 1 if there's no reply, or after saving one that says to.
+fn fake_editor() -> u8 {
+  file = Env.get("APP_FILE") else panic("the library passes the draft's path in this variable")
+  var round = 0
+  while io.exists("./draft-{round}") { round += 1 }
+  io.save("./draft-{round}", io.read("{file}"))
+  if not io.exists("./reply-{round}") { return 1 }
+
+  reply = io.read_text("./reply-{round}")
+  io.save("{file}", reply)
+  if reply.contains("# abort") { 1 } else { 0 }
+}
+
+// Checks a plan in which A passes and C and D fail. The scene is given the result, and the drafts
+// that the editor was shown.
+fn with_replies(replies: [Text], scene: fn(CommandResult, [Text])) {
+  show = site_lines + unsafe_c + safe_a + unsafe_d
+  scenarios.run(
+    main,
+    autostart: false,
+    settings: ["EDITOR=edit"],
+    other_programs: _ => fake_editor() catch e { panic("{e}") },
+    () => {
+      scenarios.write_file("show", show)
+      scenarios.write_file("/tmp/other", "")
+      for round, reply in replies { scenarios.write_file("reply-{round}", reply) }
+
+      outcome = run_command("show")
+      var drafts = List<Text>()
+      while scenarios.read_file("draft-{drafts.size}") is some(text) { drafts.push(text) }
+      expect scenarios.read_file("show") == show
+      scene(outcome, drafts)
+    },
+  )
+}
+
+fn racks_in(text: Str) -> Text {
+  text.lines().filter(line => line.starts_with("rack ")).map(line => "{line}\n").join("")
+}
+
+test "racks are edited until they pass, and leave the draft once they do" with scenarios {
+  closer_d = unsafe_d.replace("100,200", "100,250")
+  with_replies([mended_c + closer_d, mended_d], (outcome, drafts) => {
+    expect drafts.map(text => racks_in(text)) == [unsafe_c + unsafe_d, closer_d]
+    expect drafts[1].contains("# 10.00 ft short of clearing spectator line lawn\n")
+    expect outcome.exit_code == 0 and outcome.stderr == ""
+    expect racks_in(outcome.stdout) == mended_c + safe_a + mended_d
+    expect outcome.stdout.count("corrected") == 2 and outcome.stdout.count("as planned") == 1
+  })
+}
+
+test "a line for a rack that passed is ignored, with a warning" with scenarios {
+  with_replies([mended_c + mended_d + safe_a.replace("0,300", "0,400")], (outcome, _) => {
+    expect outcome.exit_code == 0 and racks_in(outcome.stdout) == mended_c + safe_a + mended_d
+    expect outcome.stderr == "mortars: ignored rack A isn't one of the failing racks\n"
+  })
+}
+
+test "a slip or a deleted line brings the rack back" with scenarios {
+  with_replies(["rack C at 0,500\n", mended_c + mended_d], (outcome, drafts) => {
+    expect drafts.size == 2 and racks_in(drafts[1]) == unsafe_c + unsafe_d
+    expect drafts[1].contains("# Ignored: 'rack C at 0,500': expected 'rack NAME at")
+    expect outcome.exit_code == 0
+  })
+}
+
+test "giving up prints no layout, but shows the corrections so far" with scenarios {
+  stderr = """
+    # Corrected and passing, but not saved in the plan:
+
+    {mended_c}
+    # Failing:
+
+    # 60.00 ft short of clearing spectator line lawn
+    {unsafe_d}
+    mortars: no final layout: no rack was changed in the editor
+
+    """
+  with_replies([mended_c, each("", unsafe_d)], (outcome, _) => {
+    expect outcome == CommandResult { exit_code: 1, stderr }
+  })
+}
+
+test "an editor that keeps saving the same text is given up on" with scenarios {
+  with_replies(List.filled(5, mended_c + unsafe_d), (outcome, drafts) => {
+    expect outcome.exit_code == 1 and outcome.stdout == "" and drafts.size == 2
+  })
+}
+
+test "an editor that fails ends the run" with scenarios {
+  with_replies([], (outcome, _) => {
+    expect outcome.exit_code == 1 and outcome.stdout == ""
+    expect outcome.stderr.ends_with("the editor didn't start, or exited with an error\n")
+  })
+}
+
+test "what an editor saved before it failed is kept, but not used" with scenarios {
+  reply = "{mended_c}{mended_d}# abort\n"
+  with_replies([reply], (outcome, _) => {
+    expect outcome.exit_code == 1 and outcome.stdout == ""
+    (_, some(path)) = outcome.stderr.cut_text("what it saved is in ") else panic("no path is given")
+    expect scenarios.read_file(path.trim()) == reply
   })
 }

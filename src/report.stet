@@ -27,11 +27,25 @@ fn describe(fault: Fault, setup: Setup) -> Text {
   }
 }
 
+// Where things stand when the editing stops early. The corrections aren't saved anywhere else.
+pub fn unfinished(review: Review) -> Text {
+  mended = review.entries.filter(entry => entry.was_corrected and entry.passes())
+  var text = ""
+  if not mended.is_empty() {
+    lines = mended.map(entry => statements.rack_line(entry.rack)).join("")
+    text += "# Corrected and passing, but not saved in the plan:\n\n{lines}\n"
+  }
+
+  text + "# Failing:\n{failures(review.failing())}"
+}
+
 // The final layout, and then a table of how each rack passes.
 pub fn final(review: Review) -> Text {
   proved require every entry in review.entries { is_safe(entry.rack.setup, review.site) }
 
-  var rows: List<List<Text>> = [["rack", "fallout center", "radius", "clearance", "nearest"]]
+  var rows: List<List<Text>> = [
+    ["rack", "fallout center", "radius", "clearance", "nearest", "status"],
+  ]
   for entry in review.entries { rows.push(row(entry, review.site)) }
 
   var text = review.layout().format()
@@ -53,5 +67,6 @@ fn row(entry: Entry, site: Site) -> List<Text> {
     "{circle.radius}",
     "{safety.clearance(circle, nearest)}",
     "{nearest.kind.noun} {nearest.name}",
+    if entry.was_corrected { "corrected" } else { "as planned" },
   ]
 }

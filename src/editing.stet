@@ -1,0 +1,63 @@
+// Sends the failing racks to the designer's editor until they all pass.
+import io
+import system
+import user
+import ./draft
+import ./review { Review, preserves }
+
+// Why the editing ended while racks still fail.
+pub type Stopped =
+  | nothing_changed
+  | no_editor
+  | editor_failed
+  | draft_left(Path)
+  | draft_unusable(io.Error)
+
+pub fn Stopped.message(self) -> Text {
+  match self {
+    :nothing_changed => "no rack was changed in the editor"
+    :no_editor => "neither VISUAL nor EDITOR names an editor to correct racks in"
+    :editor_failed => "the editor didn't start, or exited with an error"
+    :draft_left(path) => "the editor exited with an error, and what it saved is in {path}"
+    :draft_unusable(reason) => "the editor's file couldn't be written or read: {reason}"
+  }
+}
+
+// If this fails, `review` still has the corrections that were made.
+pub fn correct_all(edit review: Review) {
+  claim preserves(old review, review)
+  claim if succeeds { review.all_pass() }
+  claim if (old review).all_pass() { succeeds and user.any_editor never called }
+
+  var ignored = List<Text>(), last_saved: Text? = none
+  while not review.all_pass() {
+    failing = review.failing()
+    saved = open_editor(draft.write(failing, review.site, ignored))
+    corrections = draft.read(saved, failing)
+    review.correct(corrections.setups)
+    ignored = corrections.ignored
+    for explanation in ignored {
+      Log.line("mortars: ignored {system.unquoted_line(explanation)}")
+    }
+
+    // A slip earns another try, but a script that always saves the same text mustn't loop forever.
+    if review.failing() == failing and (ignored.is_empty() or last_saved == saved) {
+      fail Stopped.nothing_changed
+    }
+
+    last_saved = saved
+  }
+}
+
+fn open_editor(text: Str) -> Text {
+  outcome = user.any_editor(text, io.temp_folder(), ".plan") catch e {
+    fail Stopped.draft_unusable(e)
+  }
+
+  match outcome {
+    :saved(edited) => edited
+    :no_editor => fail Stopped.no_editor
+    :failed(_) => fail Stopped.editor_failed
+    :draft_left(path, _) => fail Stopped.draft_left(path)
+  }
+}
