@@ -1,6 +1,7 @@
 // Sends the failing racks to the designer's editor until they all pass.
 import io
 import system
+import terminal
 import user
 import ./draft
 import ./review { Review, preserves }
@@ -50,6 +51,14 @@ pub fn correct_all(edit review: Review) {
 }
 
 fn open_editor(text: Str) -> Text {
+  // Otherwise `mortars PLAN > FILE` would send the editor's screen to that file. An editor that's a
+  // window or a script needs no terminal.
+  terminal.take_over_output(() => run_editor(text)) catch terminal.NoTerminal(_) {
+    run_editor(text)
+  }
+}
+
+fn run_editor(text: Str) -> Text {
   outcome = user.any_editor(text, io.temp_folder(), ".plan") catch e {
     fail Stopped.draft_unusable(e)
   }

@@ -1,6 +1,7 @@
 #!/bin/sh
 # Tests the output and exit codes of the built program, $PROGRAM. It runs in an empty folder.
 set -eu
+unset VISUAL EDITOR
 
 # Runs a command, saves what it prints in the files out and err, and checks its exit code.
 expect_exit() {
@@ -26,6 +27,30 @@ END
 expect_exit 0 "$PROGRAM" safe
 grep '^[^#]' out | diff safe -
 expect_text out 'Every rack passes'
+
+{ cat safe; echo 'rack B at 0,900 caliber 6 bearing 0 angle 16'; } > steep
+expect_exit 1 "$PROGRAM" steep
+expect_text err 'angle 16 is over the maximum of 15'
+
+# An editor that changes nothing ends the run.
+expect_exit 1 env EDITOR=true "$PROGRAM" steep
+test ! -s out
+
+cat > editor <<'END'
+echo "the editor's screen"
+sed 's/angle 16$/angle 15/' "$1" > edited
+cat edited > "$1"
+END
+mkdir drafts
+expect_exit 0 env EDITOR='sh editor' TMPDIR="$PWD/drafts" "$PROGRAM" steep
+expect_text out 'rack B at 0,900 caliber 6 bearing 0 angle 15'
+rmdir drafts  # This fails if a draft was left behind.
+
+# At a terminal, the editor's screen stays out of a redirected layout.
+python3 -c 'import pty, sys; pty.spawn(sys.argv[1:])' \
+  sh -c 'EDITOR="sh editor" "$PROGRAM" steep > final' < /dev/null > screen
+expect_text screen "the editor's screen"
+expect_exit 0 "$PROGRAM" final
 
 expect_exit 2 "$PROGRAM" missing
 expect_text err 'no such file or folder'
