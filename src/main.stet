@@ -5,10 +5,12 @@
 import cli
 import io
 import system
+import user
+import ./draft
 import ./editing
 import ./plan { Plan }
 import ./report
-import ./review { Review }
+import ./review { Review, preserves }
 
 // Checks a fireworks show's mortar racks against the spectator lines and buildings on its plan.
 // Racks that fail are opened for correction in $VISUAL or $EDITOR.
@@ -34,6 +36,15 @@ fn print_layout(review: Review) {
 }
 
 fn run(options: Options) {
+  // The layout that's printed is the plan that was read, apart from its failing racks' setups.
+  claim before print_layout(final) {
+    any read_plan(_) returned original { preserves(Review(original), final) }
+  }
+
+  // Nothing else is printed as a layout, and the editor is shown nothing but a draft.
+  claim never uses Stdout except [print_layout]
+  claim before user.any_editor(text, _, _) { last draft.write(_, _, _) returned text }
+
   var review = Review(read_plan(options.plan.path()))
   editing.correct_all(edit review) catch stopped {
     io.print_error(report.unfinished(review))
