@@ -1,0 +1,30 @@
+#!/bin/sh
+# Checks and corrects a plan far larger than any real show: 10,000 racks, of which half fail,
+# against a spectator line of 500 points and 100 buildings.
+set -eu
+unset VISUAL
+
+awk 'BEGIN {
+  print "separation 50"
+  printf "spectators lawn"
+  for (i = 0; i < 500; i++) printf " %d,%d", i * 20, -(i % 7)
+  print ""
+  for (i = 0; i < 100; i++) {
+    x = i * 100
+    printf "building shed%d %d,3000 %d,3000 %d,3040 %d,3040\n", i, x, x + 40, x + 40, x
+  }
+  for (i = 0; i < 10000; i++) {
+    printf "rack R%d at %d,%d caliber 4 bearing %d angle 10\n", i, i, i % 2 ? 100 : 1000, i % 360
+  }
+}' > show
+
+cat > editor <<'END'
+grep -c '^rack' "$1" > shown
+sed 's/,100 caliber/,1500 caliber/' "$1" > edited
+cat edited > "$1"
+END
+EDITOR='sh editor' "$PROGRAM" show > final
+
+test "$(cat shown)" = 5000
+sed 's/,100 caliber/,1500 caliber/' show > expected
+grep '^[^#]' final | diff expected -
