@@ -11,3 +11,15 @@
 3. A rack that has passed is never shown for editing, and is never changed.
 4. A final layout is printed only when every rack in it passes.
 5. No rack is lost, added or renamed, and no correction changes the site.
+
+## Other rules
+- Numbers have at most two decimal places, and coordinates and the separation are at most 10,000,000 ft in size, which keeps the geometry exact. Any other number is refused, and never rounded.
+- A clearance of exactly the separation passes, and so does exactly the maximum angle.
+- Rounding never helps a rack to pass. Distances are rounded down to 0.01 ft, and a circle whose center has to be rounded grows by 0.01 ft.
+- A circle that's centered inside a building is also short by the distance to the nearest wall.
+- A correction may change a failing rack's position, caliber, bearing and angle. Deleting its line leaves it as it was. To add or drop a rack, edit the plan.
+- A draft's line is ignored, with a warning, if it can't be read, changes the site or names a rack that isn't failing. So are two lines for one rack. The other lines still count.
+- A draft that changes no rack is reopened if one of its lines was ignored, unless it's the same text that was saved the time before.
+- If the editor exits with an error, that draft isn't used. Anything that it saved is kept, and the message says where.
+- The final layout has the separation, then the spectator lines and buildings, then the racks, in the plan's order. The plan's comments aren't copied.
+- The name of a spectator line or a building can't have a comma, so that a forgotten name is noticed.
