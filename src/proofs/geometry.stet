@@ -47,15 +47,15 @@ proof fn no_spot_is_lower(curve: Parabola, spot: Fraction) {
   Parabola { squared_length, along, squared_start, across } = curve
   Fraction { part, whole } = spot
   if along <= 0 {
+    // The parabola only rises from the segment's start.
     prove along * part * whole <= 0
   } else if along >= squared_length {
+    // It falls all the way to the segment's end.
     prove 2 * along * whole - squared_length * (whole + part) >= 0
-    prove (whole - part) * (2 * along * whole - squared_length * (whole + part)) >= 0
   } else {
+    // It's lowest in between, which completing the square shows.
     offset = squared_length * part - along * whole
     prove squared_length * curve.at(spot) == offset * offset + across * across * whole * whole
-    prove across * across >= curve.lowest() * squared_length
-    prove across * across * whole * whole >= curve.lowest() * squared_length * whole * whole
     prove squared_length * curve.at(spot) >= squared_length * (curve.lowest() * whole * whole)
   }
 }
@@ -67,7 +67,6 @@ proof fn lowest_is_reached(curve: Parabola, bound: Int) {
   claim curve.at(spot) < bound * spot.whole * spot.whole
 
   if 0 < curve.along < curve.squared_length {
-    prove curve.at(spot) == curve.squared_length * (curve.across * curve.across)
     prove curve.across * curve.across < bound * curve.squared_length
   }
 }
@@ -94,14 +93,9 @@ proof fn near_means_short(segment: Segment, point: Point, limit: Int) {
   if limit > 0 and curve.lowest() < limit * limit {
     lowest_is_reached(curve, limit * limit)
     near_means_low(segment, curve.lowest_spot(), point, limit)
-    prove is_near_at(segment, curve.lowest_spot(), point, limit)
   } else {
     prove every spot: Fraction { not is_near_at(segment, spot, point, limit) } by {
-      near_means_low(segment, spot, point, limit)
-      if limit > 0 and 0 <= spot.part <= spot.whole {
-        no_spot_is_lower(curve, spot)
-        prove curve.lowest() * spot.whole * spot.whole >= limit * limit * spot.whole * spot.whole
-      }
+      if limit > 0 and 0 <= spot.part <= spot.whole { no_spot_is_lower(curve, spot) }
     }
   }
 }
