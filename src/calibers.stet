@@ -21,6 +21,19 @@ pub table Caliber | inches: Inches | radius: Feet | drift: Feet | max_angle: Aim
   twelve          | 12             | 840          | 42          | 5
 }
 
+// The figures follow NOTES.md: 70 ft of radius, and 3.5 ft of shift per degree, for each inch.
+claim every caliber: Caliber {
+  caliber.radius.units == 700 * caliber.inches.units
+    and caliber.drift.units == 35 * caliber.inches.units
+}
+
+// A larger shell may never be aimed further from vertical than a smaller one.
+claim every smaller: Caliber {
+  every larger: Caliber {
+    if smaller.inches < larger.inches { 5 <= larger.max_angle <= smaller.max_angle <= 20 }
+  }
+}
+
 // At any allowed angle a rack stands within its own fallout circle. Otherwise it could pass by
 // firing over the spectators' heads, to a circle on their far side.
 claim every caliber: Caliber {
