@@ -1,6 +1,6 @@
 // Exact distances on the site plan. Lengths are whole hundredths of a foot, so no rounding error
 // can decide whether something is far enough away.
-part proofs/geometry
+part proofs/geometry, proofs/inside
 
 pub type Feet = Decimal(2)
 
@@ -32,6 +32,39 @@ pub spec fn is_near_at(segment: Segment, along: Fraction, point: Point, limit: I
 // Whether any spot of the segment is less than `limit` hundredths of a foot from `point`.
 pub spec fn is_near(segment: Segment, point: Point, limit: Int) -> Bool {
   any along: Fraction { is_near_at(segment, along, point, limit) }
+}
+
+// Whether that spot of the segment is due east of `point`.
+pub spec fn is_east_at(segment: Segment, along: Fraction, point: Point) -> Bool {
+  Segment { from, to } = segment
+  Fraction { part, whole } = along
+  whole > 0
+    and 0 <= part <= whole
+    and from.y.units * (whole - part) + to.y.units * part == point.y.units * whole
+    and from.x.units * (whole - part) + to.x.units * part > point.x.units * whole
+}
+
+// 1 if the wall passes due east of `point` going north, -1 going south, or else 0. A corner that's
+// level with the point counts as south of it.
+pub spec fn crossing(wall: Segment, point: Point) -> Int {
+  if not any along: Fraction { is_east_at(wall, along, point) } { return 0 }
+  Int(wall.to.y > point.y) - Int(wall.from.y > point.y)
+}
+
+// The wall from a corner to the next, or from the last corner to the first.
+pub spec fn wall_from(corners: [Point], i: Int) -> Segment {
+  require 0 <= i < corners.size
+
+  Segment { from: corners[i], to: corners[if i + 1 < corners.size { i + 1 } else { 0 }] }
+}
+
+pub spec fn walls_of(corners: [Point]) -> [Segment] {
+  range_list(0, corners.size).map(i => wall_from(corners, i))
+}
+
+// Whether the outline with these corners winds around `point`.
+pub spec fn is_inside(corners: [Point], point: Point) -> Bool {
+  walls_of(corners).sum(wall => crossing(wall, point)) != 0
 }
 
 // The dot product of the steps from `origin` to `a` and to `b`.
@@ -70,11 +103,15 @@ pub fn Segment.distance(self, point: Point) -> Distance {
 // Whether the walls, which form a closed outline, go around `point`. This counts windings, so a
 // part that an outline encloses twice is still inside. A point on a wall may count either way.
 pub fn surrounds(walls: [Segment], point: Point) -> Bool {
+  claim result == (walls.sum(wall => crossing(wall, point)) != 0)
+
   walls.sum(wall => wall.winding(point)) != 0
 }
 
 // 1 if the segment crosses the ray due east of `point` going north, -1 going south, or else 0.
 fn Segment.winding(self, point: Point) -> Int {
+  claim result == crossing(self, point) by { side_gives_crossing(self, point) }
+
   side = cross(@from, @to, point)
   if @from.y <= point.y < @to.y and side > 0 { return 1 }
   if @to.y <= point.y < @from.y and side < 0 { return -1 }
@@ -93,6 +130,7 @@ pub fn path(points: [Point]) -> List<Segment> {
 // The same, with one more from the last corner back to the first.
 pub fn outline(corners: [Point]) -> List<Segment> {
   require corners.size >= 1
+  claim result == walls_of(corners)
 
   path(corners) + [Segment { from: corners[corners.size - 1], to: corners[0] }]
 }

@@ -1,3 +1,4 @@
+import math { tau }
 import vectors { Vec3 }
 import extra/space/shapes
 
@@ -46,4 +47,47 @@ test "an L-shaped outline surrounds its arms and not its notch, in either direct
 test "an outline that's traced twice still surrounds its middle" {
   corners: List<Point> = [at(0, 0), at(8, 0), at(0, 8)]
   expect surrounds(outline(corners + corners), at(2, 2))
+}
+
+test "beside a slanted wall, a hundredth of a foot decides" {
+  corners: List<Point> = [at(0, 0), at(100, 0), at(0, 100)]
+  walls = outline(if each(true, false) { corners } else { corners.reversed() })
+  expect surrounds(walls, each(at(89.99, 10), at(49.99, 50), at(9.99, 90)))
+  expect not surrounds(walls, each(at(90.01, 10), at(50.01, 50), at(10.01, 90)))
+}
+
+type Small = Int where -4 <= it <= 4
+type Corners = List<(Small, Small)> where 3 <= it.size <= 8
+
+// How many times the outline goes around the point, found by adding up the angles of its walls.
+fn turns_around(corners: [Point], point: Point) -> F64 {
+  var total = 0.0
+  for i, corner in corners {
+    a = corner.vector() - point.vector()
+    b = corners[(i + 1) % corners.size].vector() - point.vector()
+    total += (a.x * b.y - a.y * b.x).atan2(a.x * b.x + a.y * b.y)
+  }
+
+  (total / tau).round()
+}
+
+fn expect_same_as_angles(corners: [Point], point: Point) {
+  require corners.size >= 1
+
+  walls = outline(corners)
+  if walls.all(wall => wall.distance(point) > 0) {
+    expect surrounds(walls, point) == (turns_around(corners, point) != 0.0)
+  }
+}
+
+// On so small a grid, walls often cross or overlap, and corners are often level with the point.
+test "an outline surrounds the points that its walls make a full turn around" (grid: Corners) {
+  corners = grid.map(((x, y)) => at(Feet(x), Feet(y)))
+  for x in -5..=5 {
+    for y in -5..=5 { expect_same_as_angles(corners, at(Feet(x), Feet(y))) }
+  }
+}
+
+test "so does a triangle of any size" (a: Point, b: Point, c: Point, point: Point) {
+  expect_same_as_angles([a, b, c], point)
 }

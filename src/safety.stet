@@ -9,7 +9,7 @@ pub type Fault = too_steep | too_close(kind: Kind, name: Text, shortfall: Feet)
 // circle isn't inside it.
 pub spec fn keeps_clear(circle: Circle, feature: Feature, separation: Feet) -> Bool {
   not feature.comes_within(circle.radius.units + separation.units, circle.center)
-    and not feature.encloses(circle.center)
+    and not feature.is_building_around(circle.center)
 }
 
 // What it means for a rack to pass.

@@ -67,3 +67,9 @@ test "a rack that passes neither stands by the spectators nor fires over them" (
     expect fallout.circle(setup).center.y >= 50 + caliber.radius
   }
 }
+
+test "a slanted wall has a building on one side, and open ground on the other" {
+  hall = site_with(:building, [at(0, 0), at(4000, 0), at(0, 4000)])
+  expect faults(rack(3000, 300), hall) == [:too_close(:building, "it", 560)]
+  expect faults(rack(1000, 3700), hall) == []
+}

@@ -1,5 +1,5 @@
 // What fallout has to stay away from.
-import ./geometry { Distance, Feet, Point, Segment, is_near }
+import ./geometry { Distance, Feet, Point, Segment, is_inside, is_near }
 
 pub table Kind | noun: Str        | min_points: Int {
   spectators   | "spectator line" | 2
@@ -36,6 +36,12 @@ pub fn Feature.distance(self, point: Point) -> Distance {
   edges.map(edge => edge.distance(point)).min() else panic("a feature has an edge")
 }
 
+pub spec fn Feature.is_building_around(self, point: Point) -> Bool {
+  @kind is :building and is_inside(@points, point)
+}
+
 pub fn Feature.encloses(self, point: Point) -> Bool {
+  claim result == @is_building_around(point)
+
   @kind is :building and geometry.surrounds(geometry.outline(@points), point)
 }
