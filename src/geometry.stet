@@ -67,6 +67,53 @@ pub spec fn is_inside(corners: [Point], point: Point) -> Bool {
   walls_of(corners).sum(wall => crossing(wall, point)) != 0
 }
 
+// Whether those spots of the two segments are the same place.
+pub spec fn meets_at(a: Segment, along_a: Fraction, b: Segment, along_b: Fraction) -> Bool {
+  Fraction { part, whole } = along_a
+  other = along_b.part
+  whole > 0
+    and along_b.whole == whole
+    and 0 <= part <= whole
+    and 0 <= other <= whole
+    and a.from.x.units * (whole - part) + a.to.x.units * part
+      == b.from.x.units * (whole - other) + b.to.x.units * other
+    and a.from.y.units * (whole - part) + a.to.y.units * part
+      == b.from.y.units * (whole - other) + b.to.y.units * other
+}
+
+// Whether the segments cross or touch.
+pub spec fn meets(a: Segment, b: Segment) -> Bool {
+  any along_a: Fraction {
+    any along_b: Fraction { meets_at(a, along_a, b, along_b) }
+  }
+}
+
+// There's no way in or out of an outline except through a wall.
+pub proof fn only_walls_divide(corners: [Point], walk: Segment) {
+  require every wall in walls_of(corners) { not meets(wall, walk) }
+  claim is_inside(corners, walk.from) == is_inside(corners, walk.to)
+
+  if corners.size > 0 { walk_past_walls(corners, walk, corners.size) }
+}
+
+// A point is inside a triangle exactly when it's on the same side of all three walls.
+pub proof fn inside_of_triangle(a: Point, b: Point, c: Point, point: Point) {
+  spec sides = [cross(a, b, point), cross(b, c, point), cross(c, a, point)]
+  claim if not sides.has(0) {
+    is_inside([a, b, c], point) == (sides.all(side => side > 0) or sides.all(side => side < 0))
+  }
+
+  prove walls_of([a, b, c])
+    == [Segment { from: a, to: b }, Segment { from: b, to: c }, Segment { from: c, to: a }]
+  side_gives_crossing(Segment { from: a, to: b }, point)
+  side_gives_crossing(Segment { from: b, to: c }, point)
+  side_gives_crossing(Segment { from: c, to: a }, point)
+  prove sides[0] * (c.y.units - point.y.units)
+      + sides[1] * (a.y.units - point.y.units)
+      + sides[2] * (b.y.units - point.y.units)
+    == 0
+}
+
 // The dot product of the steps from `origin` to `a` and to `b`.
 fn dot(origin: Point, a: Point, b: Point) -> Int {
   (a.x.units - origin.x.units) * (b.x.units - origin.x.units)
