@@ -43,3 +43,12 @@ test "the circle covers the true one, worked out from the size of the shell" (se
   spare = F64(found.radius) - 70.0 * inches - east_error.hypot(north_error)
   expect -0.000000001 < spare < 0.010000001
 }
+
+test "every bearing's heading is its sine and cosine" {
+  for hundredths in 0..=36_000 {
+    Heading { east, north } = heading(Degrees.units(hundredths))
+    radians = (F64(hundredths) / 100.0).to_radians()
+    expect (F64(east) - radians.sin() * 1e12).abs() < 1.01
+    expect (F64(north) - radians.cos() * 1e12).abs() < 1.01
+  }
+}

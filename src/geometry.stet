@@ -114,6 +114,11 @@ pub proof fn inside_of_triangle(a: Point, b: Point, c: Point, point: Point) {
     == 0
 }
 
+// A step east and north, in any unit.
+pub spec data Step { east: Int, north: Int }
+
+pub spec fn Step.squared(self) -> Int { @east * @east + @north * @north }
+
 // The dot product of the steps from `origin` to `a` and to `b`.
 fn dot(origin: Point, a: Point, b: Point) -> Int {
   (a.x.units - origin.x.units) * (b.x.units - origin.x.units)

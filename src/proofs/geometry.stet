@@ -99,3 +99,27 @@ proof fn near_means_short(segment: Segment, point: Point, limit: Int) {
     }
   }
 }
+
+proof fn squares_keep_order(a: Int, b: Int) {
+  require b >= 0, a * a <= b * b
+  claim a <= b
+
+  if a > b { prove (a - b) * (a + b) > 0 }
+}
+
+// Two steps go no further than their lengths add up to.
+pub proof fn triangle_inequality(a: Step, a_limit: Int, b: Step, b_limit: Int) {
+  require a_limit >= 0, a.squared() <= a_limit * a_limit
+  require b_limit >= 0, b.squared() <= b_limit * b_limit
+
+  spec both = Step { east: a.east + b.east, north: a.north + b.north }
+  spec limit = a_limit + b_limit
+  claim both.squared() <= limit * limit
+  claim if a.squared() < a_limit * a_limit { both.squared() < limit * limit }
+
+  along = a.east * b.east + a.north * b.north
+  across = a.east * b.north - a.north * b.east
+  prove along * along + across * across == a.squared() * b.squared()
+  prove a.squared() * b.squared() <= (a_limit * a_limit) * (b_limit * b_limit)
+  squares_keep_order(along, a_limit * b_limit)
+}
