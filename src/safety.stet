@@ -1,7 +1,9 @@
 // Decides whether a rack passes.
 import ./fallout { Circle, Setup }
-import ./geometry { Feet }
+import ./geometry { Feet, Point, Segment }
 import ./site { Feature, Kind, Site }
+
+part proofs/safety
 
 pub type Fault = too_steep | too_close(kind: Kind, name: Text, shortfall: Feet)
 
@@ -22,6 +24,13 @@ pub spec fn is_safe(setup: Setup, site: Site) -> Bool {
 // The gap from the circle's edge to the feature, which is negative if they overlap. A circle that's
 // centered in a building has to reach a wall before it starts to get clear.
 pub fn clearance(circle: Circle, feature: Feature) -> Feet {
+  claim every limit: Int {
+    if limit > 0 and circle.radius >= 0 {
+      (circle.radius.units + result.units < limit)
+        == (feature.comes_within(limit, circle.center) or feature.is_building_around(circle.center))
+    }
+  }
+
   distance = feature.distance(circle.center)
   if feature.encloses(circle.center) { -distance - circle.radius } else { distance - circle.radius }
 }
@@ -42,4 +51,29 @@ pub fn faults(setup: Setup, site: Site) -> List<Fault> {
   }
 
   found
+}
+
+// The harm that must never happen: none of a passing rack's fallout lands near the spectators, or
+// near or on a building.
+pub proof fn fallout_lands_clear(setup: Setup, site: Site, feature: Feature, spot: Point) {
+  require faults(setup, site).is_empty(), site.features.has(feature)
+  require fallout.circle(setup).covers(spot)
+  claim not feature.comes_within(site.separation.units, spot)
+  claim if site.separation > 0 { not feature.is_building_around(spot) }
+
+  whole_circle_is_clear(fallout.circle(setup), feature, site.separation, spot)
+}
+
+// Nor does the rack itself stand there, or fire over them to a circle on their far side.
+pub proof fn never_fires_over(setup: Setup, site: Site, feature: Feature, circle: Circle) {
+  require faults(setup, site).is_empty(), site.features.has(feature)
+  require circle == fallout.circle(setup)
+
+  spec flight = Segment { from: circle.center, to: setup.position() }
+  claim not feature.comes_within(site.separation.units, setup.position())
+  claim if site.separation > 0 {
+    not feature.is_building_around(setup.position()) and not feature.is_in_the_way(flight)
+  }
+
+  whole_circle_is_clear(circle, feature, site.separation, setup.position())
 }

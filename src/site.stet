@@ -24,6 +24,12 @@ pub spec fn Feature.comes_within(self, limit: Int, point: Point) -> Bool {
       and is_near(Segment { from: @points[last], to: @points[0] }, point, limit))
 }
 
+// Whether a straight path crosses or touches the line, or a wall.
+pub spec fn Feature.is_in_the_way(self, path: Segment) -> Bool {
+  edge_count = if @kind is :building { @points.size } else { @points.size - 1 }
+  any i in 0..edge_count { geometry.meets(geometry.wall_from(@points, i), path) }
+}
+
 // The distance from `point` to the line or to the nearest wall, rounded down.
 pub fn Feature.distance(self, point: Point) -> Distance {
   claim every limit: Int { @comes_within(limit, point) == (result.units < limit) }
