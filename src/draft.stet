@@ -1,7 +1,7 @@
 // The text that the designer edits, and the corrections that come back in it.
 import printf
 import ./fallout { Setup }
-import ./plan
+import ./lines
 import ./report
 import ./review { Entry }
 import ./safety { is_safe }
@@ -33,7 +33,7 @@ pub fn write(failing: [Entry], site: Site, ignored: [Text]) -> Text {
 pub fn read(text: Str, failing: [Entry]) -> Corrections {
   open_names = Set.of(failing.map(entry => entry.rack.name))
   var offered = Map<Text, List<Setup>>(), ignored = List<Text>()
-  for line in plan.lines_of(text) {
+  for line in lines.split(text) {
     statement = statements.parse(line) catch mistake {
       ignored.push("'{line.trim()}': {mistake.message()}")
       continue

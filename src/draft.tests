@@ -1,3 +1,4 @@
+import ./plan
 import ./review { Review }
 
 const rack_a = "rack A at 0,300 caliber 3 bearing 0 angle 0\n"
@@ -46,4 +47,8 @@ test "a passed rack, a new rack and the site can't be edited" {
 test "neither of two lines for one rack is used" {
   expect read_sample(rack_b + rack_b.replace("0,200", "0,400"))
     == Corrections { setups: Map(), ignored: ["rack B has more than one line"] }
+}
+
+test "a comment that ends in a lone CR doesn't hide the correction after it" {
+  expect read_sample("# moved\r{rack_b}").setups.keys() == ["B"]
 }

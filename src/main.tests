@@ -50,6 +50,14 @@ test "without an editor, failing racks are written out with their shortfalls" wi
   })
 }
 
+test "a rack after a comment that ends in a lone CR is checked" with scenarios {
+  unsafe_b = "rack B at 0,0 caliber 3 bearing 0 angle 0\n"
+  with_racks("rack A at 0,900 caliber 3 bearing 0 angle 0 # ok\r{unsafe_b}", () => {
+    outcome = run_command("show")
+    expect outcome.exit_code == 1 and outcome.stdout == "" and racks_in(outcome.stderr) == unsafe_b
+  })
+}
+
 test "a plan that's missing or wrong is refused" with scenarios {
   with_racks(safe_a + safe_a, () => {
     expect run_command("x")

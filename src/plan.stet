@@ -1,4 +1,5 @@
 // Reads and writes a whole plan.
+import ./lines
 import ./site { Feature, Separation, Site }
 import ./statements { Rack }
 
@@ -14,13 +15,10 @@ pub fn InvalidPlan.message(self) -> Text {
   }
 }
 
-// Some editors begin a file with a byte-order mark.
-pub fn lines_of(text: Str) -> List<Str> { text.trim_prefix("\u{feff}").lines() }
-
 pub fn parse(text: Str) -> Plan {
   var separation: Separation? = none
   var features = List<Feature>(), racks = List<Rack>(), rack_names = Set<Text>()
-  for index, line in lines_of(text) {
+  for index, line in lines.split(text) {
     statement = statements.parse(line) catch mistake {
       fail InvalidPlan.bad_line(index + 1, mistake.message())
     }

@@ -35,3 +35,21 @@ test "a damaged plan is refused, or else reads back the same" (position: u16, ne
   plan = parse(bytes.utf8_lossy()) catch _ { return }
   expect parse(plan.format()) == plan
 }
+
+test "a comment ends with its line, however that ends" {
+  end = each("\n", "\r\n", "\r", "\n\r", "\r\r\n")
+  expect parse("# site{end}{site_lines}{rack_a.trim()} # ok{end}{rack_b}")
+    == parse(site_lines + rack_a + rack_b)
+}
+
+test "each kind of line ending counts as one line" {
+  expect parse("# one\r# two\r\n# three\nrack A") fails :bad_line(4, _)
+}
+
+test "a comment that may look like two lines is refused" {
+  mark = each("\u{b}", "\u{c}", "\u{85}", "\u{2028}", "\u{2029}")
+  expect parse("{site_lines}{rack_a.trim()} # ok{mark}{rack_b}") fails :bad_line(
+    4,
+    "a comment has a character that some editors show as a line break",
+  )
+}

@@ -10,6 +10,7 @@ pub type Statement = separation(Separation) | feature(Feature) | rack(Rack)
 
 pub type Mistake =
   | unknown_keyword(Text)
+  | hidden_line_break
   | bad_separation
   | bad_feature(Kind)
   | bad_rack
@@ -24,6 +25,7 @@ const precision = "with at most 2 decimal places"
 pub fn Mistake.message(self) -> Text {
   match self {
     :unknown_keyword(word) => "'{word}' isn't separation, spectators, building or rack"
+    :hidden_line_break => "a comment has a character that some editors show as a line break"
     :bad_separation => "expected 'separation FEET', from 0 to 10000000, {precision}"
     :bad_feature(kind) => "expected '{kind.name} NAME' and at least {kind.min_points} X,Y points"
     :bad_rack => "expected 'rack NAME at X,Y caliber INCHES bearing DEGREES angle DEGREES'"
@@ -40,7 +42,10 @@ pub fn Mistake.message(self) -> Text {
 
 // Returns none for a line that's blank or only a comment.
 pub fn parse(line: Str) -> Statement? {
-  words = line.cut('#').0.words().list()
+  (content, comment) = line.cut('#')
+  if comment is some(text) and may_hide_a_line(text) { fail Mistake.hidden_line_break }
+
+  words = content.words().list()
   keyword = try words.first()
   rest = words[1..]
   if keyword == "rack" { return :rack(parse_rack(rest)) }
@@ -48,6 +53,12 @@ pub fn parse(line: Str) -> Statement? {
 
   kind = Kind.from_name(keyword) else fail Mistake.unknown_keyword(keyword)
   :feature(parse_feature(kind, rest))
+}
+
+// Some editors start a new line at a vertical tab, a form feed, a next-line mark, or a line or
+// paragraph separator. What follows would look like a statement, and not like part of the comment.
+fn may_hide_a_line(comment: Str) -> Bool {
+  comment.char_list().any(char => char is '\u{b}' | '\u{c}' | '\u{85}' | '\u{2028}' | '\u{2029}')
 }
 
 fn parse_separation(words: [Str]) -> Separation {
