@@ -1,4 +1,5 @@
 // What fallout has to stay away from.
+import ./fallout { PlanCoordinate }
 import ./geometry { Distance, Feet, Point, Segment, is_inside, is_near }
 
 pub table Kind | noun: Str        | min_points: Int {
@@ -6,9 +7,22 @@ pub table Kind | noun: Str        | min_points: Int {
   building     | "building"       | 3
 }
 
+// One word that can be printed, and read back from a plan.
+pub type Name = Text where is_name(it)
+
+pub fn is_name(word: Str) -> Bool {
+  not word.is_empty()
+    and word.bytes.all(byte => byte > ' ' and byte != '#')
+    and not word.chars.any(char => char.is_unsafe_to_print())
+}
+
 // A spectator line runs through its points. A building has them as its corners.
-pub data Feature { kind: Kind, name: Text, points: List<Point> }
-  where points.size >= kind.min_points
+pub data Feature { kind: Kind, name: Name, points: List<Point> }
+  where points.size >= kind.min_points, not name.has(','), points.all(point => is_on_plan(point))
+
+fn is_on_plan(point: Point) -> Bool {
+  PlanCoordinate.of(point.x) is not none and PlanCoordinate.of(point.y) is not none
+}
 
 pub type Separation = Feet where 0 <= it <= 10_000_000
 

@@ -2,9 +2,9 @@
 import ./calibers { AimAngle, Caliber, Degrees, Inches }
 import ./fallout { Bearing, PlanCoordinate, Setup }
 import ./geometry { Feet, Point }
-import ./site { Feature, Kind, Separation }
+import ./site { Feature, Kind, Name, Separation }
 
-pub data Rack { name: Text, setup: Setup }
+pub data Rack { name: Name, setup: Setup }
 
 pub type Statement = separation(Separation) | feature(Feature) | rack(Rack)
 
@@ -96,10 +96,7 @@ fn parse_rack(words: [Str]) -> Rack {
   Rack { name: parse_name(name), setup }
 }
 
-fn parse_name(word: Str) -> Text {
-  if word.char_list().any(char => char.is_unsafe_to_print()) { fail Mistake.bad_name }
-  word
-}
+fn parse_name(word: Str) -> Name { Name.of(word) else fail Mistake.bad_name }
 
 fn read_position(word: Str) -> (PlanCoordinate, PlanCoordinate)? {
   (x, some(y)) = word.cut(',') else return none
