@@ -2,6 +2,7 @@
 import ./calibers { AimAngle, Caliber, Degrees, Inches }
 import ./fallout { Bearing, PlanCoordinate, Setup }
 import ./geometry { Feet, Point }
+import ./grammar
 import ./site { Feature, Kind, Name, Separation }
 
 pub data Rack { name: Name, setup: Setup }
@@ -42,6 +43,9 @@ pub fn Mistake.message(self) -> Text {
 
 // Returns none for a line that's blank or only a comment.
 pub fn parse(line: Str) -> Statement? {
+  claim succeeds == (grammar.says_nothing(line) or grammar.statement_in(line) is not none)
+  claim if succeeds { result == grammar.statement_in(line) }
+
   (content, comment) = line.cut('#')
   if comment is some(text) and may_hide_a_line(text) { fail Mistake.hidden_line_break }
 
@@ -58,16 +62,30 @@ pub fn parse(line: Str) -> Statement? {
 // Some editors start a new line at a vertical tab, a form feed, a next-line mark, or a line or
 // paragraph separator. What follows would look like a statement, and not like part of the comment.
 fn may_hide_a_line(comment: Str) -> Bool {
+  claim result == grammar.looks_like_two_lines(comment)
+
   comment.char_list().any(char => char is '\u{b}' | '\u{c}' | '\u{85}' | '\u{2028}' | '\u{2029}')
 }
 
 fn parse_separation(words: [Str]) -> Separation {
+  claim if grammar.separation_in(words) is some(meant) {
+    succeeds and result == meant
+  } else {
+    fails
+  }
+
   [word] = words else fail Mistake.bad_separation
   feet = Feet.read(word) else fail Mistake.bad_separation
   Separation.of(feet) else fail Mistake.bad_separation
 }
 
 fn parse_feature(kind: Kind, words: [Str]) -> Feature {
+  claim if grammar.feature_in(kind, words) is some(meant) {
+    succeeds and result == meant
+  } else {
+    fails
+  }
+
   if words.size < 1 + kind.min_points { fail Mistake.bad_feature(kind) }
 
   // Without this, a forgotten name would silently use up the first point.
@@ -82,6 +100,8 @@ fn parse_feature(kind: Kind, words: [Str]) -> Feature {
 }
 
 fn parse_rack(words: [Str]) -> Rack {
+  claim if grammar.rack_in(words) is some(meant) { succeeds and result == meant } else { fails }
+
   [name, "at", position, "caliber", size, "bearing", bearing, "angle", angle] =
     words else fail Mistake.bad_rack
   (x, y) = read_position(position) else fail Mistake.bad_point(position)
@@ -99,6 +119,8 @@ fn parse_rack(words: [Str]) -> Rack {
 fn parse_name(word: Str) -> Name { Name.of(word) else fail Mistake.bad_name }
 
 fn read_position(word: Str) -> (PlanCoordinate, PlanCoordinate)? {
+  claim grammar.point_in(word) == if result is some((x, y)) { Point { x, y } } else { none }
+
   (x, some(y)) = word.cut(',') else return none
   (try PlanCoordinate.of(try Feet.read(x)), try PlanCoordinate.of(try Feet.read(y)))
 }

@@ -1,0 +1,88 @@
+// What the text of a plan or a draft means. Only claims use this, so it's kept apart from the code
+// that reads and writes that text.
+import ./calibers { AimAngle, Degrees, Inches }
+import ./fallout { Bearing, PlanCoordinate, Setup }
+import ./geometry { Feet, Point }
+import ./site { Feature, Kind, Name, Separation }
+import ./statements { Rack, Statement }
+
+// No text or list in memory is longer than this.
+const max_size = 1 << 48
+
+pub spec fn number_in<D: Decimal>(word: [u8]) -> D? {
+  if word.size <= max_size and is_utf8(word) { D.read(word) } else { none }
+}
+
+pub spec fn name_in(word: [u8]) -> Name? {
+  if word.size <= max_size and is_utf8(word) and site.is_name(word) { Name(word) } else { none }
+}
+
+// X,Y
+pub spec fn point_in(word: [u8]) -> Point? {
+  (east, some(north)) = word.cut(',') else return none
+  Point {
+    x: try PlanCoordinate.of(try number_in<Feet>(east)),
+    y: try PlanCoordinate.of(try number_in<Feet>(north)),
+  }
+}
+
+// NAME at X,Y caliber INCHES bearing DEGREES angle DEGREES
+pub spec fn rack_in(words: [[u8]]) -> Rack? {
+  if words.size != 9 { return none }
+  if [words[1], words[3], words[5], words[7]] != ["at", "caliber", "bearing", "angle"] {
+    return none
+  }
+
+  position = try point_in(words[2])
+  setup = Setup {
+    x: try PlanCoordinate.of(position.x),
+    y: try PlanCoordinate.of(position.y),
+    caliber: try calibers.of_size(try number_in<Inches>(words[4])),
+    bearing: try Bearing.of(try number_in<Degrees>(words[6])),
+    angle: try AimAngle.of(try number_in<Degrees>(words[8])),
+  }
+
+  Rack { name: try name_in(words[0]), setup }
+}
+
+// NAME X,Y X,Y ...
+pub spec fn feature_in(kind: Kind, words: [[u8]]) -> Feature? {
+  if not 1 + kind.min_points <= words.size <= max_size or words[0].has(',') { return none }
+  if words[1..].any(word => point_in(word) is none) { return none }
+  Feature {
+    kind,
+    name: try name_in(words[0]),
+    points: words[1..].map(word => point_in(word) else Point { x: 0, y: 0 }),
+  }
+}
+
+// FEET
+pub spec fn separation_in(words: [[u8]]) -> Separation? {
+  if words.size == 1 { Separation.of(try number_in<Feet>(words[0])) } else { none }
+}
+
+// The words before any comment.
+pub spec fn words_in(line: [u8]) -> [[u8]] { line.cut('#').0.word_list() }
+
+pub spec fn looks_like_two_lines(comment: [u8]) -> Bool {
+  any code in utf8_chars(comment) { code is 0xb | 0xc | 0x85 | 0x2028 | 0x2029 }
+}
+
+pub spec fn has_bad_comment(line: [u8]) -> Bool {
+  line.cut('#').1 is some(comment) and looks_like_two_lines(comment)
+}
+
+pub spec fn says_nothing(line: [u8]) -> Bool {
+  words_in(line).size == 0 and not has_bad_comment(line)
+}
+
+// This is none if the line says nothing, or has a mistake.
+pub spec fn statement_in(line: [u8]) -> Statement? {
+  words = words_in(line)
+  if words.size == 0 or has_bad_comment(line) { return none }
+  if words[0] == "rack" { return :rack(try rack_in(words[1..])) }
+  if words[0] == "separation" { return :separation(try separation_in(words[1..])) }
+  if words[0] == "spectators" { return :feature(try feature_in(:spectators, words[1..])) }
+  if words[0] == "building" { return :feature(try feature_in(:building, words[1..])) }
+  none
+}
