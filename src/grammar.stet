@@ -3,8 +3,12 @@
 import ./calibers { AimAngle, Degrees, Inches }
 import ./fallout { Bearing, PlanCoordinate, Setup }
 import ./geometry { Feet, Point }
+import ./lines { lines_in }
+import ./plan { Plan }
 import ./site { Feature, Kind, Name, Separation }
 import ./statements { Rack, Statement }
+
+part proofs/grammar
 
 // No text or list in memory is longer than this.
 const max_size = 1 << 48
@@ -85,4 +89,32 @@ pub spec fn statement_in(line: [u8]) -> Statement? {
   if words[0] == "spectators" { return :feature(try feature_in(:spectators, words[1..])) }
   if words[0] == "building" { return :feature(try feature_in(:building, words[1..])) }
   none
+}
+
+// What these lines say, in order. A line that has a mistake is none.
+pub spec fn said_by(some_lines: [[u8]]) -> [Statement?] {
+  some_lines.flat_map(line => if says_nothing(line) { [] } else { [statement_in(line)] })
+}
+
+pub spec fn statements_in(text: [u8]) -> [Statement?] { said_by(lines_in(text)) }
+
+pub spec fn separations_among(said: [Statement?]) -> [Separation] {
+  said.flat_map(each => if each is some(:separation(feet)) { [feet] } else { [] })
+}
+
+pub spec fn features_among(said: [Statement?]) -> [Feature] {
+  said.flat_map(each => if each is some(:feature(feature)) { [feature] } else { [] })
+}
+
+pub spec fn racks_among(said: [Statement?]) -> [Rack] {
+  said.flat_map(each => if each is some(:rack(rack)) { [rack] } else { [] })
+}
+
+// Whether the text has no mistake, and has a line for each part of the plan and for nothing else.
+pub spec fn describes(text: [u8], plan: Plan) -> Bool {
+  said = statements_in(text)
+  not said.has(none)
+    and separations_among(said) == [plan.site.separation]
+    and features_among(said) == plan.site.features
+    and racks_among(said) == plan.racks
 }

@@ -1,9 +1,20 @@
 // Reads and writes a whole plan.
-import ./lines
+import ./grammar { describes, features_among, racks_among, said_by, separations_among }
+import ./lines { lines_in }
 import ./site { Feature, Separation, Site }
 import ./statements { Rack }
 
 pub data Plan { site: Site, racks: List<Rack> }
+
+pub spec fn has_distinct_names(racks: [Rack]) -> Bool {
+  every i in 0..racks.size {
+    every j in 0..i { racks[j].name != racks[i].name }
+  }
+}
+
+pub spec fn Plan.is_valid(self) -> Bool {
+  has_distinct_names(@racks) and @site.features.any(feature => feature.kind is :spectators)
+}
 
 pub type InvalidPlan = bad_line(line_number: Int, reason: Text) | no_separation | no_spectators
 
@@ -16,9 +27,26 @@ pub fn InvalidPlan.message(self) -> Text {
 }
 
 pub fn parse(text: Str) -> Plan {
+  // Nothing that's written is lost or changed, and nothing is made up.
+  claim if succeeds { describes(text, result) and result.is_valid() }
+
+  // A valid plan is never refused.
+  claim every plan: Plan {
+    if describes(text, plan) and plan.is_valid() { succeeds and result == plan }
+  }
+
   var separation: Separation? = none
   var features = List<Feature>(), racks = List<Rack>(), rack_names = Set<Text>()
   for index, line in lines.split(text) {
+    spec said = said_by(lines_in(text)[..index])
+
+    invariant not said.has(none)
+    invariant separations_among(said) == if separation is some(feet) { [feet] } else { [] }
+    invariant features_among(said) == features and racks_among(said) == racks
+    invariant has_distinct_names(racks)
+    invariant every name: Text { rack_names.has(name) == racks.any(rack => rack.name == name) }
+
+    proof grammar.split_at_line(lines_in(text), index)
     statement = statements.parse(line) catch mistake {
       fail InvalidPlan.bad_line(index + 1, mistake.message())
     }
@@ -49,6 +77,19 @@ pub fn parse(text: Str) -> Plan {
   if not features.any(feature => feature.kind is :spectators) { fail InvalidPlan.no_spectators }
 
   Plan { site: Site { separation: required, features }, racks }
+}
+
+// The harm that must never happen: a plan is accepted without a rack that the designer wrote in it.
+pub proof fn no_rack_vanishes(text: Str, plan: Plan, index: Int) {
+  require parse(text) returns read and read == plan
+  require 0 <= index < lines_in(text).size
+
+  spec words = grammar.words_in(lines_in(text)[index])
+  claim if words.size > 0 and words[0] == "rack" {
+    words.size > 1 and any rack in plan.racks { rack.name == words[1] }
+  }
+
+  grammar.rack_line_is_among_racks(lines_in(text), index)
 }
 
 pub fn Plan.format(self) -> Text {

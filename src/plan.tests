@@ -1,3 +1,5 @@
+import ./fallout { Setup }
+
 const site_lines = "separation 50\nspectators lawn -500,0 500,0\nbuilding barn 0,900 9,900 9,909\n"
 const rack_a = "rack A at 0,300 caliber 3 bearing 0 angle 5\n"
 const rack_b = "rack B at 10.5,500 caliber 6 bearing 22.5 angle 40\n"
@@ -52,4 +54,33 @@ test "a comment that may look like two lines is refused" {
     4,
     "a comment has a character that some editors show as a line break",
   )
+}
+
+table LineEnd | text: Str {
+  lf          | "\n"
+  cr_lf       | "\r\n"
+  cr          | "\r"
+}
+
+data WrittenRack { setup: Setup, comment: Text?, end: LineEnd }
+
+// The characters at which Unicode says that a line has to break.
+fn is_line_break(char: Char) -> Bool { char is '\n'..='\r' | '\u{85}' | '\u{2028}' | '\u{2029}' }
+
+test "every rack is read, whatever the comments and line endings" (written: List<WrittenRack>) {
+  var text = Text(site_lines), racks = List<Rack>()
+  for i, WrittenRack { setup, comment, end } in written {
+    racks.push(Rack { name: "R{i}", setup })
+    text += statements.rack_line(racks[i]).trim()
+    if comment is some(words) {
+      text += "#"
+      for char in words.chars {
+        if not is_line_break(char) { text.push_char(char) }
+      }
+    }
+
+    text += end.text
+  }
+
+  expect parse(text).racks == racks
 }
