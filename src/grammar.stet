@@ -80,15 +80,18 @@ pub spec fn says_nothing(line: [u8]) -> Bool {
   words_in(line).size == 0 and not has_bad_comment(line)
 }
 
+pub spec fn statement_of(words: [[u8]]) -> Statement? {
+  keyword = try words.first()
+  if keyword == "rack" { return :rack(try rack_in(words[1..])) }
+  if keyword == "separation" { return :separation(try separation_in(words[1..])) }
+  if keyword == "spectators" { return :feature(try feature_in(:spectators, words[1..])) }
+  if keyword == "building" { return :feature(try feature_in(:building, words[1..])) }
+  none
+}
+
 // This is none if the line says nothing, or has a mistake.
 pub spec fn statement_in(line: [u8]) -> Statement? {
-  words = words_in(line)
-  if words.size == 0 or has_bad_comment(line) { return none }
-  if words[0] == "rack" { return :rack(try rack_in(words[1..])) }
-  if words[0] == "separation" { return :separation(try separation_in(words[1..])) }
-  if words[0] == "spectators" { return :feature(try feature_in(:spectators, words[1..])) }
-  if words[0] == "building" { return :feature(try feature_in(:building, words[1..])) }
-  none
+  if has_bad_comment(line) { none } else { statement_of(words_in(line)) }
 }
 
 // What these lines say, in order. A line that has a mistake is none.
@@ -117,4 +120,18 @@ pub spec fn describes(text: [u8], plan: Plan) -> Bool {
     and separations_among(said) == [plan.site.separation]
     and features_among(said) == plan.site.features
     and racks_among(said) == plan.racks
+}
+
+// Whether these bytes are read as one word, wherever they stand.
+pub spec fn is_word(word: [u8]) -> Bool {
+  word.size > 0 and every byte in word { byte > ' ' and byte != '#' }
+}
+
+// Whether the text is one line with its LF, and says just this.
+pub spec fn is_line_for(text: [u8], said: [Statement?]) -> Bool {
+  text.size > 0
+    and text[0] < 128
+    and text[text.size - 1] == '\n'
+    and lines.is_one_line(text[..text.size - 1])
+    and said_by([text[..text.size - 1]]) == said
 }

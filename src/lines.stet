@@ -14,6 +14,10 @@ pub spec fn lines_from(text: [u8]) -> [[u8]] {
   [text[..end]] + lines_from(text[next..])
 }
 
+pub spec fn is_one_line(text: [u8]) -> Bool {
+  every byte in text { byte != '\r' and byte != '\n' }
+}
+
 pub spec fn lines_in(text: [u8]) -> [[u8]] {
   lines_from(text.strip_prefix(byte_order_mark) else text)
 }

@@ -2,7 +2,7 @@
 import ./calibers { AimAngle, Caliber, Degrees, Inches }
 import ./fallout { Bearing, PlanCoordinate, Setup }
 import ./geometry { Feet, Point }
-import ./grammar
+import ./grammar { is_line_for, is_word }
 import ./site { Feature, Kind, Name, Separation }
 
 pub data Rack { name: Name, setup: Setup }
@@ -130,17 +130,63 @@ fn read_bearing(word: Str) -> Bearing? { Bearing.of(try Degrees.read(word)) }
 fn read_angle(word: Str) -> AimAngle? { AimAngle.of(try Degrees.read(word)) }
 
 // A number as a designer would write it: 12.5 and not 12.50.
-pub fn number<D: Decimal>(value: D) -> Text { value.text().without_trailing_zeros() }
+pub fn number<D: Decimal>(value: D) -> Text {
+  claim grammar.number_in<D>(result) == value and is_word(result) and not result.has(',')
 
-pub fn separation_line(separation: Feet) -> Text { "separation {number(separation)}\n" }
+  // std only promises that the full form reads back, so the short one has to be tried.
+  full = value.text()
+  short = full.without_trailing_zeros()
+  if not short.is_empty() and full.starts_with(short) and D.read(short) == value {
+    short
+  } else {
+    full
+  }
+}
+
+fn position_word(x: PlanCoordinate, y: PlanCoordinate) -> Text {
+  claim grammar.point_in(result) == Point { x, y } and is_word(result)
+
+  "{number(x)},{number(y)}"
+}
+
+fn line_of(words: [Text]) -> Text {
+  proved require words.size > 0 and every word in words { is_word(word) }
+  claim every statement: Statement {
+    if grammar.statement_of(words) == statement { is_line_for(result, [statement]) }
+  } by {
+    if grammar.statement_of(words) == statement { grammar.words_make_line(words, statement) }
+  }
+
+  words.join(" ") + "\n"
+}
+
+pub fn separation_line(separation: Separation) -> Text {
+  claim is_line_for(result, [:separation(separation)])
+
+  line_of(["separation", number(separation)])
+}
 
 pub fn feature_line(feature: Feature) -> Text {
-  points = feature.points.map(point => "{number(point.x)},{number(point.y)}").join(" ")
-  "{feature.kind.name} {feature.name} {points}\n"
+  claim is_line_for(result, [:feature(feature)])
+
+  start: List<Text> = [feature.kind.name, feature.name]
+  line_of(start + feature.points.map(point => position_word(point.x, point.y)))
 }
 
 pub fn rack_line(rack: Rack) -> Text {
+  claim is_line_for(result, [:rack(rack)])
+
   Setup { x, y, caliber, bearing, angle } = rack.setup
-  "rack {rack.name} at {number(x)},{number(y)} caliber {number(caliber.inches)}"
-    + " bearing {number(bearing)} angle {number(angle)}\n"
+  line_of([
+    "rack",
+    rack.name,
+    "at",
+    position_word(x, y),
+    "caliber",
+    number(caliber.inches),
+    "bearing",
+    number(bearing),
+    "angle",
+    number(angle),
+  ])
 }
