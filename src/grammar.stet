@@ -127,11 +127,16 @@ pub spec fn is_word(word: [u8]) -> Bool {
   word.size > 0 and every byte in word { byte > ' ' and byte != '#' }
 }
 
+// Whether the text is empty or ends with LF, and has no byte-order mark.
+pub spec fn is_whole_lines(text: [u8]) -> Bool {
+  text.size == 0 or (text[0] < 128 and text[text.size - 1] == '\n')
+}
+
+pub spec fn is_line(text: [u8]) -> Bool {
+  text.size > 0 and is_whole_lines(text) and lines.is_one_line(text[..text.size - 1])
+}
+
 // Whether the text is one line with its LF, and says just this.
 pub spec fn is_line_for(text: [u8], said: [Statement?]) -> Bool {
-  text.size > 0
-    and text[0] < 128
-    and text[text.size - 1] == '\n'
-    and lines.is_one_line(text[..text.size - 1])
-    and said_by([text[..text.size - 1]]) == said
+  is_line(text) and said_by([text[..text.size - 1]]) == said
 }

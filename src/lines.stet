@@ -1,4 +1,5 @@
 // Splits the text of a plan or a draft into lines.
+part proofs/lines
 
 // Some editors begin a file with this.
 const byte_order_mark = "\u{feff}"

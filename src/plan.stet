@@ -3,6 +3,7 @@ import ./grammar { describes, features_among, racks_among, said_by, separations_
 import ./lines { lines_in }
 import ./site { Feature, Separation, Site }
 import ./statements { Rack }
+import ./writer { Writer }
 
 pub data Plan { site: Site, racks: List<Rack> }
 
@@ -92,9 +93,25 @@ pub proof fn no_rack_vanishes(text: Str, plan: Plan, index: Int) {
   grammar.rack_line_is_among_racks(lines_in(text), index)
 }
 
-pub fn Plan.format(self) -> Text {
-  var text = statements.separation_line(@site.separation)
-  for feature in @site.features { text += statements.feature_line(feature) }
-  for rack in @racks { text += statements.rack_line(rack) }
-  text
+pub fn Plan.format(self) -> Writer {
+  claim describes(result.text, self)
+
+  var out = Writer()
+  out.add(:separation(@site.separation))
+  for i, feature in @site.features {
+    invariant describes(out.text, Plan {
+      site: Site { ..@site, features: @site.features[..i] },
+      racks: [],
+    })
+
+    out.add(:feature(feature))
+  }
+
+  for i, rack in @racks {
+    invariant describes(out.text, Plan { site: @site, racks: @racks[..i] })
+
+    out.add(:rack(rack))
+  }
+
+  out
 }

@@ -6,7 +6,7 @@ const rack_b = "rack B at 10.5,500 caliber 6 bearing 22.5 angle 40\n"
 
 test "a plan is written back as it was read" {
   text = site_lines + each("", rack_a, rack_b + rack_a)
-  expect parse(text).format() == text
+  expect parse(text).format().text == text
 }
 
 test "racks may come first, and comments, CR LF and a byte-order mark are ignored" {
@@ -35,7 +35,7 @@ test "a damaged plan is refused, or else reads back the same" (position: u16, ne
   if new_byte is some(byte) { bytes[index] = byte } else { bytes.truncate(index) }
 
   plan = parse(bytes.utf8_lossy()) catch _ { return }
-  expect parse(plan.format()) == plan
+  expect parse(plan.format().text) == plan
 }
 
 test "a comment ends with its line, however that ends" {

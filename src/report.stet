@@ -2,6 +2,8 @@
 // be checked again as it is.
 import unicode
 import ./fallout { Setup }
+import ./grammar
+import ./plan { Plan }
 import ./review { Entry, Review }
 import ./safety { Fault, is_safe }
 import ./site { Site }
@@ -42,19 +44,29 @@ pub fn unfinished(review: Review) -> Text {
 // The final layout, and then a table of how each rack passes.
 pub fn final(review: Review) -> Text {
   proved require every entry in review.entries { is_safe(entry.rack.setup, review.site) }
+  claim grammar.describes(result, review.layout())
 
   var rows: List<List<Text>> = [
     ["rack", "fallout center", "radius", "clearance", "nearest", "status"],
   ]
   for entry in review.entries { rows.push(row(entry, review.site)) }
 
-  var text = review.layout().format()
-  text += "\n# Every rack passes, with a clearance of at least {number(review.site.separation)} ft.\n"
+  var out = review.layout().format()
+  out.add_blank_line()
+  out.add_comment(
+    "Every rack passes, with a clearance of at least {number(review.site.separation)} ft."
+  )
   for line in unicode.format_table(rows, [:left, :right, :right, :right]).lines() {
-    text += "# {line}\n"
+    out.add_comment(line)
   }
 
-  text
+  out.text
+}
+
+// The tool reads its own output as exactly the site and the racks that it checked.
+pub proof fn final_reads_back(review: Review, layout: Plan, text: Text) {
+  require review.all_pass(), layout == review.layout(), layout.is_valid(), text == final(review)
+  claim plan.parse(text) == layout
 }
 
 fn row(entry: Entry, site: Site) -> List<Text> {

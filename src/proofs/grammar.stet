@@ -102,4 +102,35 @@ pub proof fn words_make_line(words: [[u8]], statement: Statement) {
   prove not line.has('#')
   prove words_in(line) == words and not has_bad_comment(line)
   prove (line + "\n")[..line.size] == line
+  prove line[0] < 128
+  prove is_line(line + "\n")
+  prove said_by([line]) == [statement]
+}
+
+pub proof fn comment_says_nothing(comment: [u8]) {
+  require lines.is_one_line(comment), not looks_like_two_lines(comment)
+  claim is_line_for("#" + comment + "\n", [])
+
+  prove ("#" + comment + "\n")[..comment.size + 1] == "#" + comment
+
+  cut_join([], '#', comment)
+  prove says_nothing("#" + comment)
+}
+
+pub proof fn line_is_added(text: [u8], line: [u8]) {
+  require is_whole_lines(text), is_line(line)
+
+  spec content = line[..line.size - 1]
+  claim is_whole_lines(text + line)
+  claim statements_in(text + line) == statements_in(text) + said_by([content])
+
+  prove line == content + "\n"
+  lines.line_is_added(text, content)
+  prove lines_in(text) == lines.lines_from(text)
+  prove lines_in(text + line) == lines.lines_from(text + line)
+  before = lines_in(text)[..lines_in(text).size - 1]
+  prove says_nothing([])
+  prove lines_in(text) == before + [[]]
+  prove said_by(lines_in(text)) == said_by(before)
+  prove said_by(before + [content, []]) == said_by(before) + said_by([content])
 }
