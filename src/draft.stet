@@ -1,32 +1,51 @@
 // The text that the designer edits, and the corrections that come back in it.
-import printf
 import ./fallout { Setup }
+import ./grammar { racks_among, statements_in }
 import ./lines
 import ./report
-import ./review { Entry }
-import ./safety { is_safe }
-import ./site { Site }
-import ./statements { Rack }
+import ./review { Entry, Review }
+import ./statements { Statement, number }
+import ./writer { Writer }
+
+part proofs/draft
 
 // `ignored` explains each line that wasn't used.
 pub data Corrections { setups: Map<Text, Setup>, ignored: List<Text> }
 
+// Whether no line of the text is for a rack that passes, as the racks now stand.
+pub spec fn omits_passed_racks(text: [u8], review: Review) -> Bool {
+  every rack in racks_among(statements_in(text)) {
+    every entry in review.entries {
+      if entry.passes() { entry.rack.name != rack.name }
+    }
+  }
+}
+
 // `ignored` is from the previous draft, so that the designer can see what went wrong in it.
-pub fn write(failing: [Entry], site: Site, ignored: [Text]) -> Text {
-  proved require every entry in failing { not is_safe(entry.rack.setup, site) }
-
-  var text = """
-    # These racks fail. Correct their lines, then save and quit to have them checked again.
-    # To give up, quit without changing a rack.
-    # Fallout has to stay {statements.number(site.separation)} ft from spectator lines and buildings.
-    # X is feet east and Y feet north. A bearing is clockwise from north, an angle from vertical.
-
-    """
-  for explanation in ignored {
-    text += "\n# Ignored: {printf.replace_control_chars(explanation)}\n"
+pub fn write(review: Review, ignored: [Text]) -> Text {
+  // Apart from comments, it has each failing rack's line and nothing else.
+  claim statements_in(result) == review.failing().map(entry => some(Statement.rack(entry.rack)))
+  claim omits_passed_racks(result, review) by {
+    failing_names_differ(result, review, review.failing())
   }
 
-  text + report.failures(failing)
+  separation = number(review.site.separation)
+  var out = Writer()
+  out.add_comment(
+    "These racks fail. Correct their lines, then save and quit to have them checked again."
+  )
+  out.add_comment("To give up, quit without changing a rack.")
+  out.add_comment("Fallout has to stay {separation} ft from spectator lines and buildings.")
+  out.add_comment(
+    "X is feet east and Y feet north. A bearing is clockwise from north, an angle from vertical."
+  )
+  for explanation in ignored {
+    out.add_blank_line()
+    out.add_comment("Ignored: {explanation}")
+  }
+
+  report.add_failures(edit out, review.failing())
+  out.text
 }
 
 // Each line stands alone, so that one slip doesn't cost the designer their other corrections.

@@ -13,7 +13,7 @@ fn sample() -> Review {
 fn read_sample(text: Str) -> Corrections { read(text, sample().failing()) }
 
 test "a draft has the failing racks with their faults, and no other rack" {
-  text = write(sample().failing(), sample().site, [])
+  text = write(sample(), [])
   expect text.lines().filter(line => line.starts_with("rack")) == [rack_b.trim(), rack_c.trim()]
   expect text.contains("# 60.00 ft short of clearing spectator line lawn\n{rack_b}")
   expect text.contains("# angle 16 is over the maximum of 15 for caliber 6\n{rack_c}")
@@ -21,7 +21,7 @@ test "a draft has the failing racks with their faults, and no other rack" {
 
 test "an untouched draft changes nothing, whatever it says was ignored" (ignored: List<Text>) {
   var review = sample()
-  corrections = read_sample(write(review.failing(), review.site, ignored + ["\n{rack_a}"]))
+  corrections = read_sample(write(review, ignored + ["\n{rack_a}"]))
   expect corrections.setups.keys() == ["B", "C"] and corrections.ignored == []
 
   review.correct(corrections.setups)

@@ -30,10 +30,17 @@ pub fn correct_all(edit review: Review) {
   claim if succeeds { review.all_pass() }
   claim if (old review).all_pass() { succeeds and user.any_editor never called }
 
+  // The editor is only shown a draft, with no rack that passed at the start or when it was written.
+  claim before user.any_editor(text, _, _) {
+    last draft.write(current, _) returned text
+      and draft.omits_passed_racks(text, old review)
+      and draft.omits_passed_racks(text, current)
+  }
+
   var ignored = List<Text>(), last_saved: Text? = none
   while not review.all_pass() {
     failing = review.failing()
-    saved = open_editor(draft.write(failing, review.site, ignored))
+    saved = open_editor(draft.write(review, ignored))
     corrections = draft.read(saved, failing)
     review.correct(corrections.setups)
     ignored = corrections.ignored

@@ -43,7 +43,7 @@ fn run(options: Options) {
 
   // Nothing else is printed as a layout, and the editor is shown nothing but a draft.
   claim never uses Stdout except [print_layout]
-  claim before user.any_editor(text, _, _) { last draft.write(_, _, _) returned text }
+  claim before user.any_editor(text, _, _) { last draft.write(_, _) returned text }
 
   var review = Review(read_plan(options.plan.path()))
   editing.correct_all(edit review) catch stopped {

@@ -2,23 +2,24 @@
 // be checked again as it is.
 import unicode
 import ./fallout { Setup }
-import ./grammar
+import ./grammar { statements_in }
 import ./plan { Plan }
 import ./review { Entry, Review }
 import ./safety { Fault, is_safe }
 import ./site { Site }
-import ./statements { number }
+import ./statements { Statement, number }
+import ./writer { Writer }
 
 // Each rack's line, below its faults.
-pub fn failures(entries: [Entry]) -> Text {
-  var text = ""
-  for entry in entries {
-    text += "\n"
-    for fault in entry.faults { text += "# {describe(fault, entry.rack.setup)}\n" }
-    text += statements.rack_line(entry.rack)
-  }
+pub fn add_failures(edit out: Writer, entries: [Entry]) {
+  claim statements_in(out.text)
+    == statements_in(old out.text) + entries.map(entry => some(Statement.rack(entry.rack)))
 
-  text
+  for entry in entries {
+    out.add_blank_line()
+    for fault in entry.faults { out.add_comment(describe(fault, entry.rack.setup)) }
+    out.add(:rack(entry.rack))
+  }
 }
 
 fn describe(fault: Fault, setup: Setup) -> Text {
@@ -32,13 +33,17 @@ fn describe(fault: Fault, setup: Setup) -> Text {
 // Where things stand when the editing stops early. The corrections aren't saved anywhere else.
 pub fn unfinished(review: Review) -> Text {
   mended = review.entries.filter(entry => entry.was_corrected and entry.passes())
-  var text = ""
+  var out = Writer()
   if not mended.is_empty() {
-    lines = mended.map(entry => statements.rack_line(entry.rack)).join("")
-    text += "# Corrected and passing, but not saved in the plan:\n\n{lines}\n"
+    out.add_comment("Corrected and passing, but not saved in the plan:")
+    out.add_blank_line()
+    for entry in mended { out.add(:rack(entry.rack)) }
+    out.add_blank_line()
   }
 
-  text + "# Failing:\n{failures(review.failing())}"
+  out.add_comment("Failing:")
+  add_failures(edit out, review.failing())
+  out.text
 }
 
 // The final layout, and then a table of how each rack passes.

@@ -1,6 +1,6 @@
 // A plan's racks, each with the verdict on it.
 import ./fallout { Setup }
-import ./plan { Plan }
+import ./plan { Plan, has_distinct_names }
 import ./safety { Fault, is_safe }
 import ./site { Site }
 import ./statements { Rack }
@@ -12,8 +12,11 @@ pub fn Entry.passes(self) -> Bool { @faults.is_empty() }
 pub type Review { pub readonly site: Site, pub readonly entries: List<Entry> }
   // No verdict is out of date.
   claim every entry in @entries { entry.passes() == is_safe(entry.rack.setup, @site) }
+  // A name in a draft can only mean one rack.
+  claim has_distinct_names(@entries.map(entry => entry.rack))
 
 pub fn Review.new(plan: Plan) -> Review {
+  proved require has_distinct_names(plan.racks)
   claim result.site == plan.site
   claim result.entries.map(entry => entry.rack) == plan.racks
 

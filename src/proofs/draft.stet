@@ -1,0 +1,21 @@
+// Why a draft has no line for a rack that passed.
+part of draft
+
+proof fn failing_names_differ(text: [u8], review: Review, failing: [Entry]) {
+  require statements_in(text) == failing.map(entry => some(Statement.rack(entry.rack)))
+  require every entry in failing { review.entries.has(entry) and not entry.passes() }
+  claim omits_passed_racks(text, review)
+
+  racks_are_listed(failing)
+  prove every i, a in review.entries {
+    every j, b in review.entries { i == j or a.rack.name != b.rack.name }
+  } by {
+    racks = review.entries.map(entry => entry.rack)
+    prove racks[i] == a.rack and racks[j] == b.rack
+  }
+}
+
+proof fn racks_are_listed(entries: [Entry]) {
+  claim racks_among(entries.map(entry => some(Statement.rack(entry.rack))))
+    == entries.map(entry => entry.rack)
+}
