@@ -4,7 +4,7 @@ import ./grammar { racks_among, statements_in }
 import ./lines
 import ./report
 import ./review { Entry, Review }
-import ./statements { Statement, number }
+import ./statements { Rack, Statement, number }
 import ./writer { Writer }
 
 part proofs/draft
@@ -48,11 +48,28 @@ pub fn write(review: Review, ignored: [Text]) -> Text {
   out.text
 }
 
+// The setups that the lines among `racks` give to this name.
+pub spec fn setups_for(name: Str, racks: [Rack]) -> [Setup] {
+  racks.flat_map(rack => if rack.name == name { [rack.setup] } else { [] })
+}
+
 // Each line stands alone, so that one slip doesn't cost the designer their other corrections.
 pub fn read(text: Str, failing: [Entry]) -> Corrections {
+  // A correction is used exactly if it's for a failing rack, and is the only line for that rack.
+  claim every name: Text {
+    written = setups_for(name, racks_among(statements_in(text)))
+    is_used = written.size == 1 and failing.any(entry => entry.rack.name == name)
+    result.setups.get(name) == if is_used { some(written[0]) } else { none }
+  }
+
   open_names = Set.of(failing.map(entry => entry.rack.name))
   var offered = Map<Text, List<Setup>>(), ignored = List<Text>()
-  for line in lines.split(text) {
+  for index, line in lines.split(text) {
+    spec racks = racks_among(grammar.said_by(lines.lines_in(text)[..index]))
+
+    invariant every name: Text { (offered.get(name) else []) == setups_for(name, racks) }
+
+    proof one_more_line(lines.lines_in(text), index)
     statement = statements.parse(line) catch mistake {
       ignored.push("'{line.trim()}': {mistake.message()}")
       continue

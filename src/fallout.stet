@@ -41,8 +41,19 @@ pub type HeadingPart = Int where -whole_step <= it <= whole_step
 pub data Heading { east: HeadingPart, north: HeadingPart }
   where i128(east) * east + i128(north) * north <= i128(whole_step) * whole_step
 
-// The sine and cosine of the bearing. They're rounded toward 0, so that a step is never too long.
+// The build works out every heading there is, so one that broke the rule above would stop the
+// build.
+const headings: List<Heading> =
+  List.filled_by(36_001, hundredths => sine_and_cosine(Degrees.units(hundredths)))
+
 pub fn heading(bearing: Bearing) -> Heading {
+  claim never panics
+
+  headings[bearing.units]
+}
+
+// They're rounded toward 0, so that a step is never too long.
+fn sine_and_cosine(bearing: Bearing) -> Heading {
   // The library's angles run counterclockwise from east.
   step = space.direction_from_degrees(90.0 - F64(bearing)) * F64(whole_step)
   Heading { east: heading_part(step.x), north: heading_part(step.y) }

@@ -15,6 +15,26 @@ proof fn failing_names_differ(text: [u8], review: Review, failing: [Entry]) {
   }
 }
 
+proof fn one_more_line(all: [[u8]], index: Int) {
+  require 0 <= index < all.size
+
+  spec before = racks_among(grammar.said_by(all[..index]))
+  spec after = racks_among(grammar.said_by(all[..index + 1]))
+  claim every name: Text {
+    setups_for(name, after)
+      == setups_for(name, before)
+        + if grammar.statement_in(all[index]) is some(:rack(rack)) and rack.name == name {
+          [rack.setup]
+        } else {
+          []
+        }
+  }
+
+  grammar.split_at_line(all, index)
+  prove after
+    == before + if grammar.statement_in(all[index]) is some(:rack(rack)) { [rack] } else { [] }
+}
+
 proof fn racks_are_listed(entries: [Entry]) {
   claim racks_among(entries.map(entry => some(Statement.rack(entry.rack))))
     == entries.map(entry => entry.rack)
