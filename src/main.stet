@@ -8,6 +8,7 @@ import system
 import user
 import ./draft
 import ./editing
+import ./grammar { describes }
 import ./plan { Plan }
 import ./report
 import ./review { Review, preserves }
@@ -23,12 +24,19 @@ Options is cli.Cli { plan as "PLAN" }
 type Failure = racks_fail(Text) | bad_plan(Text) | write_failed(Text)
 
 fn read_plan(path: Path) -> Plan {
+  claim if succeeds {
+    any io.read_text(from, _) returned text { from == path and describes(text, result) }
+  }
+
   text = io.read_text(path) catch e { fail Failure.bad_plan("{e}") }
   plan.parse(text) catch e { fail Failure.bad_plan(e.message()) }
 }
 
 fn print_layout(review: Review) {
   proved require review.all_pass()
+  claim if succeeds {
+    io.printed() is some(output) and describes(output, review.layout())
+  }
 
   io.with_stdout(add => add(report.final(review))) catch e {
     fail Failure.write_failed("the output is incomplete: {e}")
@@ -36,10 +44,16 @@ fn print_layout(review: Review) {
 }
 
 fn run(options: Options) {
-  // The layout that's printed is the plan that was read, apart from its failing racks' setups.
+  // The layout that's printed is the plan that was named, apart from its failing racks' setups.
   claim before print_layout(final) {
-    any read_plan(_) returned original { preserves(Review(original), final) }
+    any read_plan(path) returned original {
+      path == options.plan.path() and preserves(Review(original), final)
+    }
   }
+
+  // A run that succeeds prints it once.
+  claim print_layout.calls.size <= 1
+  claim if succeeds { print_layout returned _ }
 
   // Nothing else is printed as a layout, and the editor is shown nothing but a draft.
   claim never uses Stdout except [print_layout]
