@@ -97,7 +97,11 @@ fn fake_editor() -> u8 {
 // Checks a plan in which A passes and C and D fail. The scene is given the result, and the drafts
 // that the editor was shown.
 fn with_replies(replies: [Text], scene: fn(CommandResult, [Text])) {
-  show = site_lines + unsafe_c + safe_a + unsafe_d
+  with_session(unsafe_c + safe_a + unsafe_d, replies, scene)
+}
+
+fn with_session(racks: Str, replies: [Text], scene: fn(CommandResult, [Text])) {
+  show = site_lines + racks
   scenarios.run(
     main,
     autostart: false,
@@ -183,5 +187,66 @@ test "what an editor saved before it failed is kept, but not used" with scenario
     expect outcome.exit_code == 1 and outcome.stdout == ""
     (_, some(path)) = outcome.stderr.cut_text("what it saved is in ") else panic("no path is given")
     expect scenarios.read_file(path.trim()) == reply
+  })
+}
+
+// Ways to set up a rack, on either side of the limits for distance and angle.
+table Placing | setup: Str                              | passes: Bool {
+  just_clear  | "0,260 caliber 3 bearing 0 angle 0"     | true
+  steepest    | "0,900 caliber 8 bearing 0 angle 10"    | true
+  too_close   | "0,259.99 caliber 3 bearing 0 angle 0"  | false
+  too_steep   | "0,900 caliber 8 bearing 0 angle 10.01" | false
+}
+
+// The line that a reply has for each of the racks R0 to R3, if any. The plan only has the first
+// three.
+type Reply = [Placing?; 4]
+type Replies = List<Reply> where it.size <= 4
+
+fn placed(rack: Int, placing: Placing) -> Text { "rack R{rack} at {placing.setup}\n" }
+
+fn all_placed(racks: [Placing]) -> Text {
+  List.filled_by(racks.size, i => placed(i, racks[i])).join("")
+}
+
+// Its comment keeps it from being the same text as the round before.
+fn reply_text(round: Int, reply: Reply) -> Text {
+  var text = "# Round {round}\r"
+  for i, line in reply {
+    if line is some(placing) { text += placed(i, placing) }
+  }
+
+  text
+}
+
+test "a whole session agrees with a plain model" (planned: [Placing; 3], replies: Replies)
+    with scenarios {
+  var racks = planned, shown = List<Text>()
+  while racks.any(rack => not rack.passes) {
+    reply = replies.get(shown.size)
+    shown.push(
+      List.filled_by(3, i => if racks[i].passes { "" } else { placed(i, racks[i]) }).join("")
+    )
+
+    var is_reopened = false
+    for i, line in reply else break {
+      placing = line else continue
+      is_ignored = i == 3 or racks[i].passes
+      if is_ignored or racks[i] != placing { is_reopened = true }
+      if not is_ignored { racks[i] = placing }
+    }
+
+    if not is_reopened { break }
+  }
+
+  texts = List.filled_by(replies.size, round => reply_text(round, replies[round]))
+  with_session(all_placed(planned), texts, (outcome, drafts) => {
+    expect drafts.map(text => racks_in(text)) == shown
+    if racks.all(rack => rack.passes) {
+      expect outcome.exit_code == 0 and outcome.stdout.starts_with(site_lines)
+      expect racks_in(outcome.stdout) == all_placed(racks)
+    } else {
+      expect outcome.exit_code == 1 and outcome.stdout == ""
+    }
   })
 }

@@ -52,6 +52,12 @@ python3 -c 'import pty, sys; pty.spawn(sys.argv[1:])' \
 expect_text screen "the editor's screen"
 expect_exit 0 "$PROGRAM" final
 
+# A layout that couldn't be written isn't reported as a success.
+if [ -w /dev/full ]; then
+  expect_exit 3 sh -c '"$PROGRAM" safe > /dev/full'
+  expect_text err 'the output is incomplete'
+fi
+
 expect_exit 2 "$PROGRAM" missing
 expect_text err 'no such file or folder'
 
