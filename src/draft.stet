@@ -3,7 +3,7 @@ import ./fallout { Setup }
 import ./grammar { racks_among, statements_in }
 import ./lines
 import ./report
-import ./review { Entry, Review }
+import ./review { Entry, Review, preserves }
 import ./statements { Rack, Statement, number }
 import ./writer { Writer }
 

@@ -39,8 +39,15 @@ pub fn correct_all(edit review: Review) {
 
   var ignored = List<Text>(), last_saved: Text? = none
   while not review.all_pass() {
+    // Stating this makes the proofs above quick.
+    invariant preserves(old review, review)
+
     failing = review.failing()
-    saved = open_editor(draft.write(review, ignored))
+    text = draft.write(review, ignored)
+
+    // A rack that passed at the start still does.
+    proof draft.omits_earlier_passes(text, old review, review)
+    saved = open_editor(text)
     corrections = draft.read(saved, failing)
     review.correct(corrections.setups)
     ignored = corrections.ignored

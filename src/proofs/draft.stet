@@ -39,3 +39,10 @@ proof fn racks_are_listed(entries: [Entry]) {
   claim racks_among(entries.map(entry => some(Statement.rack(entry.rack))))
     == entries.map(entry => entry.rack)
 }
+
+pub proof fn omits_earlier_passes(text: [u8], earlier: Review, later: Review) {
+  require preserves(earlier, later), omits_passed_racks(text, later)
+  claim omits_passed_racks(text, earlier)
+
+  prove every i, entry in earlier.entries { not entry.passes() or later.entries[i] == entry }
+}
