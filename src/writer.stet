@@ -40,7 +40,6 @@ pub fn Writer.add_comment(edit self, comment: Str) {
 pub fn Writer.add_blank_line(edit self) {
   claim statements_in(@text) == statements_in(old @text)
 
-  prove is_line_for("\n", [])
   @add_line("\n")
 }
 

@@ -7,12 +7,6 @@ proof fn failing_names_differ(text: [u8], review: Review, failing: [Entry]) {
   claim omits_passed_racks(text, review)
 
   racks_are_listed(failing)
-  prove every i, a in review.entries {
-    every j, b in review.entries { i == j or a.rack.name != b.rack.name }
-  } by {
-    racks = review.entries.map(entry => entry.rack)
-    prove racks[i] == a.rack and racks[j] == b.rack
-  }
 }
 
 proof fn one_more_line(all: [[u8]], index: Int) {
@@ -31,8 +25,6 @@ proof fn one_more_line(all: [[u8]], index: Int) {
   }
 
   grammar.split_at_line(all, index)
-  prove after
-    == before + if grammar.statement_in(all[index]) is some(:rack(rack)) { [rack] } else { [] }
 }
 
 proof fn racks_are_listed(entries: [Entry]) {
@@ -43,6 +35,4 @@ proof fn racks_are_listed(entries: [Entry]) {
 pub proof fn omits_earlier_passes(text: [u8], earlier: Review, later: Review) {
   require preserves(earlier, later), omits_passed_racks(text, later)
   claim omits_passed_racks(text, earlier)
-
-  prove every i, entry in earlier.entries { not entry.passes() or later.entries[i] == entry }
 }

@@ -4,9 +4,6 @@ part of fallout
 proof fn rounding_is_short(error: Step) {
   require 2 * error.east.abs() <= fine_units, 2 * error.north.abs() <= fine_units
   claim error.squared() <= fine_units * fine_units
-
-  prove error.east * error.east <= fine_units * fine_units / 4
-  prove error.north * error.north <= fine_units * fine_units / 4
 }
 
 proof fn scaled_heading(step: Heading, downrange: Int, limit: Int) {
@@ -34,9 +31,6 @@ proof fn offset_is_short(
   claim offset.squared() <= radius * radius
 
   geometry.triangle_inequality(shift, reach, error, spare)
-  prove offset.squared() * fine_units * fine_units
-    == Step { east: shift.east + error.east, north: shift.north + error.north }.squared()
-  prove radius * radius * fine_units * fine_units == (reach + spare) * (reach + spare)
 }
 
 // The true shift is no longer than the caliber's radius, and the rest of the radius covers the
@@ -50,8 +44,6 @@ proof fn shift_is_within_radius(setup: Setup, step: Heading, found: Circle) {
   claim found.covers(setup.position())
 
   downrange = setup.caliber.drift.units * setup.angle.units
-  prove 0 <= downrange <= 100 * setup.caliber.radius.units by { cases setup.caliber }
-
   reach = setup.caliber.radius.units * fine_units
   scaled_heading(step, downrange, reach)
   offset = Step {

@@ -103,8 +103,6 @@ proof fn near_means_short(segment: Segment, point: Point, limit: Int) {
 proof fn squares_keep_order(a: Int, b: Int) {
   require b >= 0, a * a <= b * b
   claim a <= b
-
-  if a > b { prove (a - b) * (a + b) > 0 }
 }
 
 // Two steps go no further than their lengths add up to.
@@ -117,6 +115,7 @@ pub proof fn triangle_inequality(a: Step, a_limit: Int, b: Step, b_limit: Int) {
   claim both.squared() <= limit * limit
   claim if a.squared() < a_limit * a_limit { both.squared() < limit * limit }
 
+  // This is the Cauchy-Schwarz inequality.
   along = a.east * b.east + a.north * b.north
   across = a.east * b.north - a.north * b.east
   prove along * along + across * across == a.squared() * b.squared()

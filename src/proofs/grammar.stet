@@ -34,45 +34,6 @@ pub proof fn rack_line_is_among_racks(all: [[u8]], index: Int) {
   }
 }
 
-proof fn one_word(word: [u8]) {
-  require is_word(word)
-  claim word.word_list() == [word]
-}
-
-proof fn first_word(word: [u8], rest: [u8]) {
-  require is_word(word)
-  claim (word + " " + rest).word_list() == [word] + rest.word_list()
-
-  whole = word + " " + rest
-  prove whole.word_start(0) == 0
-  prove whole[word.size] == ' '
-  prove whole.word_end(1) == word.size
-  prove whole[word.size..] == " " + rest
-  space_is_skipped(rest)
-}
-
-proof fn space_is_skipped(rest: [u8]) {
-  claim (" " + rest).word_list() == rest.word_list()
-
-  whole = " " + rest
-  prove every i in 0..rest.size { whole[i + 1] == rest[i] }
-  start = rest.word_start(0)
-  prove whole.word_start(0) == start + 1
-  if start < rest.size {
-    end = rest.word_end(start + 1)
-    prove whole.word_end(start + 2) == end + 1
-    prove whole[end + 1..] == rest[end..] and whole[start + 1..end + 1] == rest[start..end]
-  }
-}
-
-proof fn join_from_front(words: [[u8]]) {
-  require words.size > 1
-  decreases words.size
-  claim words.join(" ") == words[0] + " " + words[1..].join(" ")
-
-  if words.size > 2 { join_from_front(words[..words.size - 1]) }
-}
-
 proof fn words_read_back(words: [[u8]]) {
   require words.size > 0, every word in words { is_word(word) }
   decreases words.size
@@ -83,13 +44,7 @@ proof fn words_read_back(words: [[u8]]) {
     and line[0] == words[0][0]
     and every byte in line { byte >= ' ' and byte != '#' }
 
-  if words.size == 1 {
-    one_word(words[0])
-  } else {
-    join_from_front(words)
-    words_read_back(words[1..])
-    first_word(words[0], words[1..].join(" "))
-  }
+  if words.size > 1 { words_read_back(words[1..]) }
 }
 
 pub proof fn words_make_line(words: [[u8]], statement: Statement) {
@@ -110,11 +65,6 @@ pub proof fn words_make_line(words: [[u8]], statement: Statement) {
 pub proof fn comment_says_nothing(comment: [u8]) {
   require lines.is_one_line(comment), not looks_like_two_lines(comment)
   claim is_line_for("#" + comment + "\n", [])
-
-  prove ("#" + comment + "\n")[..comment.size + 1] == "#" + comment
-
-  cut_join([], '#', comment)
-  prove says_nothing("#" + comment)
 }
 
 pub proof fn line_is_added(text: [u8], line: [u8]) {

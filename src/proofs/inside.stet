@@ -1,17 +1,6 @@
 // Why `surrounds` tells the inside of an outline from the outside.
 part of geometry
 
-// At the spot that's level with the point, the cross product says how far east the wall is.
-proof fn east_means_side(wall: Segment, along: Fraction, point: Point) {
-  require is_east_at(wall, along, point)
-  claim if wall.from.y < wall.to.y { cross(wall.from, wall.to, point) > 0 }
-  claim if wall.from.y > wall.to.y { cross(wall.from, wall.to, point) < 0 }
-
-  Fraction { part, whole } = along
-  east = wall.from.x.units * (whole - part) + wall.to.x.units * part - point.x.units * whole
-  prove cross(wall.from, wall.to, point) * whole == east * (wall.to.y.units - wall.from.y.units)
-}
-
 proof fn side_gives_crossing(wall: Segment, point: Point) {
   spec side = cross(wall.from, wall.to, point)
   claim if wall.from.y <= point.y < wall.to.y { crossing(wall, point) == Int(side > 0) }
@@ -19,14 +8,12 @@ proof fn side_gives_crossing(wall: Segment, point: Point) {
 
   part = point.y.units - wall.from.y.units
   whole = wall.to.y.units - wall.from.y.units
+
+  // The spot to the east is the one that's level with the point.
   if wall.from.y <= point.y < wall.to.y and side > 0 {
     prove is_east_at(wall, Fraction { part, whole }, point)
   } else if wall.to.y <= point.y < wall.from.y and side < 0 {
     prove is_east_at(wall, Fraction { part: -part, whole: -whole }, point)
-  } else if (wall.from.y <= point.y) != (wall.to.y <= point.y) {
-    prove every along: Fraction { not is_east_at(wall, along, point) } by {
-      if is_east_at(wall, along, point) { east_means_side(wall, along, point) }
-    }
   }
 }
 
@@ -51,11 +38,7 @@ proof fn straddling_meet(wall: Segment, walk: Segment) {
     meets(wall, walk)
   }
 
-  prove start - end == second - first
-  prove wall.from.x.units * second - wall.to.x.units * first
-    == walk.to.x.units * start - walk.from.x.units * end
-  prove wall.from.y.units * second - wall.to.y.units * first
-    == walk.to.y.units * start - walk.from.y.units * end
+  // The four cross products say how far along each segment they meet.
   if end <= 0 <= start and first <= 0 <= second and start != end {
     whole = start - end
     prove meets_at(wall, Fraction { part: -first, whole }, walk, Fraction { part: start, whole })
@@ -73,18 +56,6 @@ proof fn walk_past_wall(wall: Segment, walk: Segment) {
     == sweep(walk, wall.to) - sweep(walk, wall.from)
 
   straddling_meet(wall, walk)
-
-  // These tie the side that each end is on to how far north it is.
-  start = cross(wall.from, wall.to, walk.from)
-  end = cross(wall.from, wall.to, walk.to)
-  first = cross(walk.from, walk.to, wall.from)
-  second = cross(walk.from, walk.to, wall.to)
-  (p, q, u, v) = (walk.from.y.units, walk.to.y.units, wall.from.y.units, wall.to.y.units)
-  prove start - end == second - first
-  prove (u - p) * second - (v - p) * first == (q - p) * start
-  prove (u - q) * second - (v - q) * first == (q - p) * end
-  prove (u - v) * second == (q - v) * start - (p - v) * end
-  prove (u - v) * first == (q - u) * start - (p - u) * end
 }
 
 // Each corner ends one wall and starts the next, so the changes cancel.

@@ -1,18 +1,6 @@
 // How a text's lines change when one more is written.
 part of lines
 
-proof fn first_line(line: [u8], end: [u8], rest: [u8]) {
-  require is_one_line(line)
-  require end == "\n" or end == "\r\n" or (end == "\r" and not rest.starts_with("\n"))
-  claim lines_from(line + end + rest) == [line] + lines_from(rest)
-
-  text = line + end + rest
-  prove text[line.size] == end[0]
-  prove text.find_where(byte => byte == '\r' or byte == '\n') == line.size
-  prove text[line.size..] == end + rest
-  prove text[line.size + end.size..] == rest
-}
-
 // The new line takes the place of the empty one after the last LF.
 pub proof fn line_is_added(text: [u8], line: [u8]) {
   require text.size == 0 or text[text.size - 1] == '\n', is_one_line(line)
@@ -25,9 +13,5 @@ pub proof fn line_is_added(text: [u8], line: [u8]) {
   if text.find_where(byte => byte == '\r' or byte == '\n') is some(end) {
     next = if text[end..].starts_with("\r\n") { end + 2 } else { end + 1 }
     line_is_added(text[next..], line)
-    first_line(text[..end], text[end..next], text[next..] + line + "\n")
-    prove text + line + "\n" == text[..end] + text[end..next] + (text[next..] + line + "\n")
-  } else {
-    first_line(line, "\n", [])
   }
 }

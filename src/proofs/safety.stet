@@ -27,11 +27,7 @@ proof fn step_out_is_short(circle: Circle, spot: Point, part: Int, whole: Int) {
   claim step_out(circle, spot, part).squared()
     <= (circle.radius.units * whole) * (circle.radius.units * whole)
 
-  radius = circle.radius.units
-  prove step_out(circle, spot, part).squared()
-    == step_out(circle, spot, 1).squared() * (part * part)
   prove part * part <= whole * whole
-  prove step_out(circle, spot, 1).squared() * (part * part) <= (radius * radius) * (whole * whole)
 }
 
 proof fn near_spot_is_near_center(
@@ -44,7 +40,6 @@ proof fn near_spot_is_near_center(
   require circle.covers(spot), is_near_at(edge, along, spot, gap)
   claim is_near_at(edge, along, circle.center, circle.radius.units + gap)
 
-  step_out_is_short(circle, spot, along.whole, along.whole)
   geometry.triangle_inequality(
     step_to(edge, along, spot),
     gap * along.whole,
@@ -66,11 +61,8 @@ proof fn meeting_is_near_center(
   claim is_near_at(edge, along, circle.center, circle.radius.units + gap)
 
   step_out_is_short(circle, spot, out.part, along.whole)
-  prove step_to(edge, along, circle.center) == step_out(circle, spot, out.part)
   radius = circle.radius.units
   prove radius * radius < (radius + gap) * (radius + gap)
-  prove radius * radius * (along.whole * along.whole)
-    < (radius + gap) * (radius + gap) * (along.whole * along.whole)
 }
 
 proof fn edge_is_clear(circle: Circle, spot: Point, edge: Segment, gap: Int) {
