@@ -10,11 +10,12 @@
 2. No rack is accepted with an aim angle beyond its caliber's maximum.
 3. A rack that has passed is never shown for editing, and is never changed.
 4. A final layout is printed only when every rack in it passes.
-5. No rack is lost, added or renamed, and no correction changes the site.
+5. No rack that's written in the plan is lost or renamed, none is added, and no correction changes the site.
 
 ## Other rules
 - Numbers have at most two decimal places, and coordinates and the separation are at most 10,000,000 ft in size, which keeps the geometry exact. Any other number is refused, and never rounded.
 - A clearance of exactly the separation passes, and so does exactly the maximum angle.
+- A separation of 0 is allowed, and then a circle may touch a spectator line or a wall.
 - Rounding never helps a rack to pass. Distances are rounded down to 0.01 ft, and a circle whose center has to be rounded grows by 0.01 ft.
 - A circle that's centered inside a building is also short by the distance to the nearest wall.
 - A correction may change a failing rack's position, caliber, bearing and angle. Deleting its line leaves it as it was. To add or drop a rack, edit the plan.

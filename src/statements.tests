@@ -46,3 +46,15 @@ test "a line of the wrong shape is refused" {
 test "a feature's first point isn't mistaken for its name" {
   expect parse("spectators 0,0 100,0 100,100") fails :bad_feature(:spectators)
 }
+
+// The claims share these two rules with the code, so only tests would notice a slip in them.
+test "a name is one word that's safe to print" {
+  expect site.is_name(each("A", "Süd-1", "a,b", "北"))
+  expect not site.is_name(each("", "a b", "a#", "a\u{7f}", "a\u{85}", "a\u{2028}", "a\u{202e}"))
+}
+
+test "a feature's points may reach the edge of the plan, and no further" {
+  line = "spectators lawn -10000000,10000000 10000000,-10000000\n"
+  expect parse(line) is some(:feature(feature)) and feature_line(feature) == line
+  expect parse("spectators lawn 0,0 " + each("10000000.01,0", "0,-10000000.01")) fails :bad_point(_)
+}
