@@ -81,12 +81,14 @@ const mended_c = "rack C at 0,500 caliber 4 bearing 0 angle 15\n"
 const mended_d = "rack D at 100,260 caliber 3 bearing 0 angle 0\n"
 
 // Stands in for the editor. In each round it keeps a copy of the draft, and saves that round's
-// reply in its place. It exits with 1 if there's no reply, or after saving one that says to.
+// reply in its place. It exits with 1 if there's no reply, or after saving one that says to. It
+// prints whatever is in the file `chatter`.
 fn fake_editor() -> u8 {
   file = Env.get("APP_FILE") else panic("the library passes the draft's path in this variable")
   var round = 0
   while io.exists("./draft-{round}") { round += 1 }
   io.save("./draft-{round}", io.read("{file}"))
+  if io.exists("./chatter") { io.write_stdout(io.read("./chatter")) }
   if not io.exists("./reply-{round}") { return 1 }
 
   reply = io.read_text("./reply-{round}")
@@ -101,6 +103,16 @@ fn with_replies(replies: [Text], scene: fn(CommandResult, [Text])) {
 }
 
 fn with_session(racks: Str, replies: [Text], scene: fn(CommandResult, [Text])) {
+  with_editor(racks, replies, () => {
+    outcome = run_command("show")
+    var drafts = List<Text>()
+    while scenarios.read_file("draft-{drafts.size}") is some(text) { drafts.push(text) }
+    scene(outcome, drafts)
+  })
+}
+
+// Leaves it to the scene to run the tool on `show`, which mustn't change.
+fn with_editor(racks: Str, replies: [Text], scene: fn()) {
   show = site_lines + racks
   scenarios.run(
     main,
@@ -112,11 +124,8 @@ fn with_session(racks: Str, replies: [Text], scene: fn(CommandResult, [Text])) {
       scenarios.write_file("/tmp/other", "")
       for round, reply in replies { scenarios.write_file("reply-{round}", reply) }
 
-      outcome = run_command("show")
-      var drafts = List<Text>()
-      while scenarios.read_file("draft-{drafts.size}") is some(text) { drafts.push(text) }
+      scene()
       expect scenarios.read_file("show") == show
-      scene(outcome, drafts)
     },
   )
 }
@@ -187,6 +196,32 @@ test "what an editor saved before it failed is kept, but not used" with scenario
     expect outcome.exit_code == 1 and outcome.stdout == ""
     (_, some(path)) = outcome.stderr.cut_text("what it saved is in ") else panic("no path is given")
     expect scenarios.read_file(path.trim()) == reply
+  })
+}
+
+const mended_layout = site_lines + mended_c + mended_d + """
+
+  # Every rack passes, with a clearance of at least 50 ft.
+  # rack  fallout center  radius  clearance  nearest              status
+  # C        0.00,710.00  280.00     430.00  spectator line lawn  corrected
+  # D      100.00,260.00  210.00      50.00  spectator line lawn  corrected
+
+  """
+
+type Rounds = Int where 0 <= it <= 2
+
+test "the output is the layout or nothing, whatever the editor prints" (
+  chatter: Text,
+  has_terminal: Bool,
+  rounds: Rounds,
+) with scenarios {
+  replies: List<Text> = [mended_c, mended_d]
+  with_editor(unsafe_c + unsafe_d, replies[..rounds], () => {
+    scenarios.write_file("chatter", chatter)
+    process = start_command("show", has_piped_output: true, has_terminal: has_terminal)
+    is_mended = rounds == replies.size
+    expect process.wait_for_exit(1m) == if is_mended { 0 } else { 1 }
+    expect process.stdout() == if is_mended { mended_layout } else { "" }
   })
 }
 
