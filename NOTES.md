@@ -22,6 +22,7 @@
 - A draft's line is ignored, with a warning, if it can't be read, changes the site or names a rack that isn't failing. So are two lines for one rack. The other lines still count.
 - A draft that changes no rack is reopened if one of its lines was ignored, unless it's the same text that was saved the time before.
 - If the editor exits with an error, that draft isn't used. Anything that it saved is kept, and the message says where.
+- What the editor prints goes to the terminal, or to standard error if there's none, and never into the layout.
 - The final layout has the separation, then the spectator lines and buildings, then the racks, in the plan's order. The plan's comments aren't copied.
 - A line ends at LF, CR LF or a lone CR. A comment can't have a vertical tab, a form feed, U+0085, U+2028 or U+2029, since some editors show what follows as a line of its own.
 - The name of a spectator line or a building can't have a comma, so that a forgotten name is noticed.

@@ -68,8 +68,23 @@ fn open_editor(text: Str) -> Text {
   // Otherwise `mortars PLAN > FILE` would send the editor's screen to that file. An editor that's a
   // window or a script needs no terminal.
   terminal.take_over_output(() => run_editor(text)) catch terminal.NoTerminal(_) {
-    run_editor(text)
+    with Env = EditorToStderr {} { run_editor(text) }
   }
+}
+
+// Sends what the editor prints to standard error, and so keeps it out of the layout. The library
+// has no option for that, but it has `sh` run the editor's command.
+type EditorToStderr {}
+
+EditorToStderr is Env {
+  fn get(self, name: Literal) -> Setting? {
+    value = try Env.get(name)
+    if name is not "VISUAL" | "EDITOR" or value.is_blank() { return value }
+    command: Setting = "exec >&2; {value}"
+    command
+  }
+
+  forward get_hidden, get_any, args, names
 }
 
 fn run_editor(text: Str) -> Text {

@@ -88,12 +88,21 @@ fn fake_editor() -> u8 {
   var round = 0
   while io.exists("./draft-{round}") { round += 1 }
   io.save("./draft-{round}", io.read("{file}"))
-  if io.exists("./chatter") { io.write_stdout(io.read("./chatter")) }
+  if io.exists("./chatter") { print_as_in_shell(io.read_text("./chatter")) }
   if not io.exists("./reply-{round}") { return 1 }
 
   reply = io.read_text("./reply-{round}")
   io.save("{file}", reply)
   if reply.contains("# abort") { 1 } else { 0 }
+}
+
+// The fake is started in place of `sh -c`, so it has to redirect its own output when it's told to.
+fn print_as_in_shell(text: Str) {
+  if Env.args().any(word => word.contains("exec >&2;")) {
+    io.print_error(text)
+  } else {
+    io.write_stdout(text)
+  }
 }
 
 // Checks a plan in which A passes and C and D fail. The scene is given the result, and the drafts

@@ -46,14 +46,19 @@ expect_exit 0 env EDITOR='sh editor' TMPDIR="$PWD/drafts" "$PROGRAM" steep
 expect_text out 'rack B at 0,900 caliber 6 bearing 0 angle 15'
 rmdir drafts  # This fails if a draft was left behind.
 
+without_terminal() {
+  python3 -c 'import subprocess, sys; sys.exit(subprocess.call(sys.argv[1:], start_new_session=True))' \
+    env "$@" "$PROGRAM" steep
+}
+
 # With no terminal, what the editor prints goes to standard error, and not into the layout.
-expect_exit 0 env EDITOR='sh editor' python3 -c \
-  'import subprocess, sys; sys.exit(subprocess.call(sys.argv[1:], start_new_session=True))' \
-  "$PROGRAM" steep
-mv out final
-mv err screen
-expect_exit 0 "$PROGRAM" final
-expect_text screen "the editor's screen"
+for setting in 'EDITOR=sh editor' 'VISUAL=echo starting; sh editor'; do
+  expect_exit 0 without_terminal VISUAL= "$setting"
+  mv out final
+  mv err screen
+  expect_exit 0 "$PROGRAM" final
+  expect_text screen "the editor's screen"
+done
 
 # At a terminal, the editor's screen stays out of a redirected layout.
 python3 -c 'import pty, sys; pty.spawn(sys.argv[1:])' \
