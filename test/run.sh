@@ -70,6 +70,10 @@ expect_exit 0 "$PROGRAM" final
 if [ -w /dev/full ]; then
   expect_exit 3 sh -c '"$PROGRAM" safe > /dev/full'
   expect_text err 'the output is incomplete'
+
+  # The corrections that went into it aren't lost.
+  expect_exit 3 sh -c 'EDITOR="sh editor" "$PROGRAM" steep > /dev/full'
+  expect_text err 'rack B at 0,900 caliber 6 bearing 0 angle 15'
 fi
 
 expect_exit 2 "$PROGRAM" missing
