@@ -55,6 +55,13 @@ fn run(options: Options) {
   claim print_layout.calls.size <= 1
   claim if succeeds { print_layout returned _ }
 
+  // One that fails after reading the plan shows the designer their corrections instead.
+  claim if fails {
+    after read_plan(_) returned _ {
+      last report.unfinished(_) returned text and (text.is_empty() or io.print_error(text) called)
+    }
+  }
+
   // Nothing else is printed as a layout, and the editor is shown nothing but a draft.
   claim never uses Stdout except [print_layout]
   claim before user.any_editor(text, _, _) { last draft.write(_, _) returned text }

@@ -1,6 +1,8 @@
 // These tests run the real main on a simulated machine.
 import io
 import system
+import tasks
+import unix
 import server/scenarios { CommandResult, run_command, start_command }
 
 const site_lines =
@@ -82,7 +84,7 @@ const mended_d = "rack D at 100,260 caliber 3 bearing 0 angle 0\n"
 
 // Stands in for the editor. In each round it keeps a copy of the draft, and saves that round's
 // reply in its place. It exits with 1 if there's no reply, or after saving one that says to. It
-// prints whatever is in the file `chatter`.
+// prints whatever is in the file `chatter`, and stays open if the reply says to.
 fn fake_editor() -> u8 {
   file = Env.get("APP_FILE") else panic("the library passes the draft's path in this variable")
   var round = 0
@@ -93,6 +95,7 @@ fn fake_editor() -> u8 {
 
   reply = io.read_text("./reply-{round}")
   io.save("{file}", reply)
+  if reply.contains("# stay open") { _ = tasks.sleep(1h) }
   if reply.contains("# abort") { 1 } else { 0 }
 }
 
@@ -231,6 +234,36 @@ test "the output is the layout or nothing, whatever the editor prints" (
     is_mended = rounds == replies.size
     expect process.wait_for_exit(1m) == if is_mended { 0 } else { 1 }
     expect process.stdout() == if is_mended { mended_layout } else { "" }
+  })
+}
+
+// Ways that a run can end without a layout, once some racks have been corrected. A signal comes
+// while the editor is open.
+table Ending  | last_reply: Str | signal: unix.SignalKind? | exit_code: Int {
+  given_up    | ""              | none                     | 1
+  aborted     | "# abort"       | none                     | 1
+  reader_gone | mended_e        | none                     | 141
+  terminated  | "# stay open"   | :term                    | 143
+  hung_up     | "# stay open"   | :hup                     | 129
+}
+
+const unsafe_e = "rack E at 0,0 caliber 2 bearing 0 angle 0\n"
+const mended_e = "rack E at 0,190 caliber 2 bearing 0 angle 0\n"
+
+test "however a run ends, the corrections so far are shown" with scenarios {
+  ending = each(Ending.all)
+  replies: List<Text> = [mended_c, mended_d, ending.last_reply]
+  with_editor(unsafe_c + safe_a + unsafe_d + unsafe_e, replies, () => {
+    process = start_command("show", has_piped_output: true, has_terminal: each(false, true))
+    if ending is :reader_gone { process.close_output() }
+    if ending.signal is some(signal) {
+      _ = tasks.sleep(1m)
+      process.signal(signal)
+    }
+
+    expect process.wait_for_exit(1m) == ending.exit_code and process.stdout() == ""
+    last = if ending is :reader_gone { mended_e } else { unsafe_e }
+    expect racks_in(process.stderr()) == mended_c + mended_d + last
   })
 }
 
