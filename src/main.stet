@@ -4,6 +4,7 @@
 // final layout with a report once they all pass.
 import cli
 import io
+import sockets
 import system
 import user
 import ./draft
@@ -21,7 +22,7 @@ data Options {
 
 Options is cli.Cli { plan as "PLAN" }
 
-type Failure = racks_fail(Text) | bad_plan(Text) | write_failed(Text)
+type Failure = racks_fail(Text) | bad_plan(Text) | write_failed(Text) | reader_gone
 
 fn read_plan(path: Path) -> Plan {
   claim if succeeds {
@@ -38,7 +39,8 @@ fn print_layout(review: Review) {
     io.printed() is some(output) and describes(output, review.layout())
   }
 
-  io.with_stdout(add => add(report.final(review))) catch e {
+  io.write_stdout(report.final(review)) catch e {
+    if e.reason is :closed { fail Failure.reader_gone }
     fail Failure.write_failed("the output is incomplete: {e}")
   }
 }
@@ -68,26 +70,44 @@ fn run(options: Options) {
 
   var review = Review(read_plan(options.plan.path()))
   editing.correct_all(edit review) catch stopped {
-    io.print_error(report.unfinished(review))
+    show_unfinished(review)
     fail Failure.racks_fail("no final layout: {stopped.message()}")
   }
 
-  print_layout(review)
+  print_layout(review) catch failure {
+    show_unfinished(review)
+    fail failure
+  }
+}
+
+fn show_unfinished(review: Review) {
+  text = report.unfinished(review)
+  if not text.is_empty() { io.print_error(text) }
 }
 
 fn report_error(exit_code: u8, message: Str) -> u8 {
   io.report(exit_code, "mortars: {system.unquoted_line(message)}")
 }
 
-fn main() -> u8 {
-  options = cli.read<Options>("mortars") catch e { return cli.report(e) }
+fn run_and_report(options: Options) -> u8 {
   run(options) catch failure {
     return match failure {
       :racks_fail(message) => report_error(1, message)
       :bad_plan(message) => report_error(2, message)
       :write_failed(message) => report_error(3, message)
+      :reader_gone => 141  // As a shell shows SIGPIPE.
     }
   }
 
   0
+}
+
+fn main() -> u8 {
+  options = cli.read<Options>("mortars") catch e { return cli.report(e) }
+
+  // A signal only cancels the run, so that it can still show the corrections so far.
+  (exit_code, received) =
+    sockets.until_signal([:int, :term, :hup], 5s, () => run_and_report(options))
+  if received is some(signal) { Signals.exit_with_signal(signal) }
+  exit_code
 }

@@ -30,7 +30,8 @@ fn describe(fault: Fault, setup: Setup) -> Text {
   }
 }
 
-// Where things stand when the editing stops early. The corrections aren't saved anywhere else.
+// Where things stand when a run ends without a layout. The corrections aren't saved anywhere else.
+// This is empty if every rack passed as planned.
 pub fn unfinished(review: Review) -> Text {
   mended = review.entries.filter(entry => entry.was_corrected and entry.passes())
   var out = Writer()
@@ -41,7 +42,7 @@ pub fn unfinished(review: Review) -> Text {
     out.add_blank_line()
   }
 
-  out.add_comment("Failing:")
+  if not review.all_pass() { out.add_comment("Failing:") }
   add_failures(edit out, review.failing())
   out.text
 }
