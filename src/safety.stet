@@ -21,9 +21,28 @@ pub spec fn is_safe(setup: Setup, site: Site) -> Bool {
   }
 }
 
+// Whether `gap` is the distance from the circle's center to the feature, rounded down to 0.01 ft,
+// less the radius. Inside a building that distance counts as negative.
+pub spec fn is_clearance(circle: Circle, feature: Feature, gap: Int) -> Bool {
+  reach = circle.radius.units + gap
+  distance = if feature.is_building_around(circle.center) { -reach } else { reach }
+  not feature.comes_within(distance, circle.center)
+    and feature.comes_within(distance + 1, circle.center)
+}
+
+// Whether the fault names the feature, and says how far the circle is from keeping clear of it.
+pub spec fn is_shortfall(fault: Fault, circle: Circle, feature: Feature, separation: Feet) -> Bool {
+  fault is :too_close(kind, name, shortfall)
+    and kind == feature.kind
+    and name == feature.name
+    and shortfall > 0
+    and is_clearance(circle, feature, separation.units - shortfall.units)
+}
+
 // The gap from the circle's edge to the feature, which is negative if they overlap. A circle that's
 // centered in a building has to reach a wall before it starts to get clear.
 pub fn clearance(circle: Circle, feature: Feature) -> Feet {
+  claim is_clearance(circle, feature, result.units)
   claim every limit: Int {
     if limit > 0 and circle.radius >= 0 {
       (circle.radius.units + result.units < limit)
@@ -38,6 +57,19 @@ pub fn clearance(circle: Circle, feature: Feature) -> Feet {
 // Every reason that the rack fails.
 pub fn faults(setup: Setup, site: Site) -> List<Fault> {
   claim result.is_empty() == is_safe(setup, site)
+  claim result.has(:too_steep) == (setup.angle > setup.caliber.max_angle)
+
+  // Each feature that's too close has its shortfall, and there are no others.
+  spec landing = fallout.circle(setup)
+  claim every feature in site.features {
+    keeps_clear(landing, feature, site.separation)
+      or any fault in result { is_shortfall(fault, landing, feature, site.separation) }
+  }
+
+  claim every fault in result {
+    fault is :too_steep
+      or any feature in site.features { is_shortfall(fault, landing, feature, site.separation) }
+  }
 
   var found = List<Fault>()
   if setup.angle > setup.caliber.max_angle { found.push(:too_steep) }

@@ -1,0 +1,38 @@
+import ./fallout { PlanCoordinate }
+import ./geometry { Feet }
+import ./site { Separation }
+
+// One rack at the origin, whose circle is centered 105 ft north of it and has a radius of 210 ft.
+// The spectator lines run east to west, at these distances north.
+fn among_lines(northings: [PlanCoordinate], separation: Separation) -> Review {
+  var text = "separation {separation}\nrack A at 0,0 caliber 3 bearing 0 angle 10\n"
+  for i, y in northings { text += "spectators L{i} -9,{y} 9,{y}\n" }
+  Review(plan.parse(text))
+}
+
+fn gap_to(northing: PlanCoordinate) -> Feet { (northing - 105).abs() - 210 }
+
+type Northings = List<PlanCoordinate> where it.size > 0
+
+test "every shortfall is printed, or else the least clearance" (
+  northings: Northings,
+  separation: Separation,
+) {
+  review = among_lines(northings, separation)
+  var shortfalls = ""
+  for i, y in northings {
+    if gap_to(y) < separation {
+      shortfalls += "# {separation - gap_to(y)} ft short of clearing spectator line L{i}\n"
+    }
+  }
+
+  if shortfalls.is_empty() {
+    nearest = northings.find_min_by(y => gap_to(y)) else panic("there's a line")
+    last_row = final(review).lines().last() else panic("there's a row")
+    expect last_row.words().list().join(" ")
+      == "# A 0.00,105.00 210.00 {gap_to(northings[nearest])} spectator line L{nearest} as planned"
+  } else {
+    expect unfinished(review)
+      == "# Failing:\n\n{shortfalls}rack A at 0,0 caliber 3 bearing 0 angle 10\n"
+  }
+}
