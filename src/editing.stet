@@ -37,10 +37,28 @@ pub fn correct_all(edit review: Review) {
       and draft.omits_passed_racks(text, current)
   }
 
+  // Each round applies the corrections in the text that the editor has just saved, and no others.
+  claim before draft.read(text, failing) {
+    last open_editor(_) returned text
+      and last draft.write(current, _) returned _
+      and failing == current.failing()
+  }
+
+  claim before Review.correct(_, setups) {
+    last draft.read(_, _) returned corrections and setups == corrections.setups
+  }
+
+  // A rack that passes in any round stays as it is, and is in no later draft.
+  claim every draft.write(earlier, _) returned _ { preserves(earlier, review) }
+  claim before draft.write(current, _) {
+    every draft.write(earlier, _) returned _ { preserves(earlier, current) }
+  }
+
   var ignored = List<Text>(), last_saved: Text? = none
   while not review.all_pass() {
     // Stating this makes the proofs above quick.
     invariant preserves(old review, review)
+    invariant every draft.write(earlier, _) returned _ { preserves(earlier, review) }
 
     failing = review.failing()
     text = draft.write(review, ignored)
@@ -65,6 +83,8 @@ pub fn correct_all(edit review: Review) {
 }
 
 fn open_editor(text: Str) -> Text {
+  claim if succeeds { last user.any_editor(text, _, _) returned :saved(result) }
+
   // Otherwise `mortars PLAN > FILE` would send the editor's screen to that file. An editor that's a
   // window or a script needs no terminal.
   terminal.take_over_output(() => run_editor(text)) catch terminal.NoTerminal(_) {

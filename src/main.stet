@@ -29,6 +29,13 @@ fn read_plan(path: Path) -> Plan {
     any io.read_text(from, _) returned text { from == path and describes(text, result) }
   }
 
+  // It only fails if the file can't be read, or isn't a valid plan.
+  claim if fails {
+    io.read_text(path, system.no_limit) failed _ or plan.parse failed _
+  }
+
+  claim before plan.parse(text) { last io.read_text(path, _) returned text }
+
   text = io.read_text(path) catch e { fail Failure.bad_plan("{e}") }
   plan.parse(text) catch e { fail Failure.bad_plan(e.message()) }
 }
@@ -103,6 +110,8 @@ fn run_and_report(options: Options) -> u8 {
 }
 
 fn main() -> u8 {
+  claim never uses Stdout except [run, cli.read, cli.report]
+
   options = cli.read<Options>("mortars") catch e { return cli.report(e) }
 
   // A signal only cancels the run, so that it can still show the corrections so far.

@@ -33,12 +33,23 @@ fn describe(fault: Fault, setup: Setup) -> Text {
 // Where things stand when a run ends without a layout. The corrections aren't saved anywhere else.
 // This is empty if every rack passed as planned.
 pub fn unfinished(review: Review) -> Text {
+  claim every entry in review.entries {
+    if entry.was_corrected or not entry.passes() {
+      statements_in(result).has(some(Statement.rack(entry.rack)))
+    }
+  }
+
   mended = review.entries.filter(entry => entry.was_corrected and entry.passes())
   var out = Writer()
   if not mended.is_empty() {
     out.add_comment("Corrected and passing, but not saved in the plan:")
     out.add_blank_line()
-    for entry in mended { out.add(:rack(entry.rack)) }
+    for i, entry in mended {
+      invariant statements_in(out.text) == mended[..i].map(each => some(Statement.rack(each.rack)))
+
+      out.add(:rack(entry.rack))
+    }
+
     out.add_blank_line()
   }
 
