@@ -58,3 +58,9 @@ test "a feature's points may reach the edge of the plan, and no further" {
   expect parse(line) is some(:feature(feature)) and feature_line(feature) == line
   expect parse("spectators lawn 0,0 " + each("10000000.01,0", "0,-10000000.01")) fails :bad_point(_)
 }
+
+// The full form is proved to read back too, so only this would notice if `number` fell back on it.
+test "a number is written with no trailing zeros" (feet: Feet) {
+  word = number(feet)
+  expect not (word.has('.') and (word.ends_with("0") or word.ends_with(".")))
+}
