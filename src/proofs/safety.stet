@@ -26,8 +26,6 @@ proof fn step_out_is_short(circle: Circle, spot: Point, part: Int, whole: Int) {
   require circle.covers(spot), 0 <= part <= whole
   claim step_out(circle, spot, part).squared()
     <= (circle.radius.units * whole) * (circle.radius.units * whole)
-
-  prove part * part <= whole * whole
 }
 
 proof fn near_spot_is_near_center(
@@ -61,8 +59,6 @@ proof fn meeting_is_near_center(
   claim is_near_at(edge, along, circle.center, circle.radius.units + gap)
 
   step_out_is_short(circle, spot, out.part, along.whole)
-  radius = circle.radius.units
-  prove radius * radius < (radius + gap) * (radius + gap)
 }
 
 proof fn edge_is_clear(circle: Circle, spot: Point, edge: Segment, gap: Int) {
