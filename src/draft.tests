@@ -52,3 +52,22 @@ test "neither of two lines for one rack is used" {
 test "a comment that ends in a lone CR doesn't hide the correction after it" {
   expect read_sample("# moved\r{rack_b}").setups.keys() == ["B"]
 }
+
+const harbor: [u8] = embed "../harbor.plan"
+
+test "the sample plan is corrected as README.md describes" {
+  var review = Review(plan.parse(harbor.utf8_lossy()))
+  text = write(review, [])
+  expect text.ends_with("""
+    # 122.48 ft short of clearing building boathouse
+    rack A2 at 200,0 caliber 3 bearing 60 angle 10
+
+    # angle 18 is over the maximum of 15 for caliber 6
+    rack B1 at -100,0 caliber 6 bearing 0 angle 18
+
+    """)
+
+  saved = text.replace("bearing 60", "bearing 330").replace("angle 18", "angle 12")
+  review.correct(read(saved, review.failing()).setups)
+  expect review.all_pass()
+}
