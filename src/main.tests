@@ -327,3 +327,38 @@ test "a whole session agrees with a plain model" (planned: [Placing; 3], replies
     }
   })
 }
+
+// Runs the tool on a whole plan, with no editor set.
+fn with_plan(text: Str, scene: fn(CommandResult)) {
+  scenarios.run(main, autostart: false, files: [("show", text)], () => scene(run_command("show")))
+}
+
+const lawn_line = "spectators lawn -600,0 600,0\n"
+const lawn_crowd = "crowd lawn -600,0 600,0 600,-800 -600,-800\n"
+const behind_line = "rack A1 at 0,-50 caliber 3 bearing 180 angle 20\n"
+
+test "a rack that fires into a crowd area fails" with scenarios {
+  with_plan("separation 50\n" + lawn_line + lawn_crowd + behind_line, outcome => {
+    expect outcome.exit_code == 1 and outcome.stdout == ""
+    expect outcome.stderr.starts_with(
+      "# Failing:\n\n# 520.00 ft short of clearing crowd area lawn\n{behind_line}"
+    )
+  })
+}
+
+test "a crowd area needs no spectator line, and is named in the report" with scenarios {
+  layout = "separation 50\n" + lawn_crowd + """
+    rack A1 at 0,260 caliber 3 bearing 0 angle 0
+    rack B1 at -900,-400 caliber 4 bearing 270 angle 10
+
+    """
+  report = """
+    # Every rack passes, with a clearance of at least 50 ft.
+    # rack    fallout center  radius  clearance  nearest          status
+    # A1         0.00,260.00  210.00      50.00  crowd area lawn  as planned
+    # B1    -1040.00,-400.00  280.00     160.00  crowd area lawn  as planned
+    """
+  with_plan(layout, outcome => {
+    expect outcome == CommandResult { stdout: "{layout}\n{report}\n" }
+  })
+}
