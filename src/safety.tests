@@ -1,6 +1,7 @@
 import ./calibers { AimAngle, Caliber }
 import ./fallout { Bearing, PlanCoordinate }
 import ./geometry { Coordinate, Point }
+import ./plan
 
 fn at(x: Coordinate, y: Coordinate) -> Point { Point { x, y } }
 
@@ -78,4 +79,32 @@ test "with no separation a circle may touch a line, even where its rack stands, 
   site = Site { ..lawn(), separation: 0 }
   expect faults(rack(0, 0, angle: 20), site) == []
   expect faults(rack(0, -0.01, angle: 20), site) == [:too_close(:spectators, "it", 0.01)]
+}
+
+// In hundreds of feet, so that racks are often inside a crowd area, beside it and clear of it.
+type Hundreds = Int where -15 <= it <= 15
+type HalfWidth = Int where 1 <= it <= 12
+type Gap = Feet where 0.01 <= it <= 100
+
+// Whether the point is at least `gap` outside a rectangle whose corners are mirror images of this.
+fn is_clear_of_rectangle(point: Point, corner: Point, gap: Feet) -> Bool {
+  east = max(point.x.units.abs() - corner.x.units, 0)
+  north = max(point.y.units.abs() - corner.y.units, 0)
+  east * east + north * north >= gap.units * gap.units
+}
+
+test "a rack passes exactly when it and its fallout stay clear of where people stand" (
+  position: (Hundreds, Hundreds),
+  half_size: (HalfWidth, HalfWidth),
+  separation: Gap,
+  bearing: Bearing,
+  angle: Allowed,
+) {
+  (x, y) = (Feet(100 * half_size.0), Feet(100 * half_size.1))
+  text = "separation {separation}\ncrowd lawn {x},{y} -{x},{y} -{x},-{y} {x},-{y}"
+  setup = rack(Feet(100 * position.0), Feet(100 * position.1), bearing, angle)
+  circle = fallout.circle(setup)
+  expect faults(setup, plan.parse(text).site).is_empty()
+    == (is_clear_of_rectangle(setup.position(), at(x, y), separation)
+      and is_clear_of_rectangle(circle.center, at(x, y), circle.radius + separation))
 }
