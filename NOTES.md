@@ -3,13 +3,12 @@
 ## Open questions
 - **Which caliber figures should be used?** SPEC.md gives no radii, shifts or maximum angles. Those in src/calibers.stet are assumed: 70 ft of radius and 3.5 ft of shift per degree for each inch of shell, and at most 5 to 20 degrees. Someone who knows the local code has to confirm them before a real show relies on them.
 - **How far must fallout stay from a building?** SPEC.md gives a rule for spectator lines only. Buildings are held to the same separation.
-- **Does a spectator line have a crowd side?** SPEC.md gives it none, so only the distance to the line is measured. A rack that stands behind a line passes, even if it fires into the crowd: with a line along y = 0 and a separation of 50, `at 0,-50 caliber 3 bearing 180 angle 20` does. A shortfall can lead there, since it shrinks as the circle moves further past the line. The alternative is for the plan to name the crowd's side, or its area.
 - **Should a building whose walls cross be refused?** Corners are joined in the order given. So `0,0 2000,0 0,2000 2000,2000` is two triangles and not a square, and a 3-inch rack at 100,1000 passes, inside the square that was probably meant. The alternative is to refuse such a plan.
 - **Should a separation of 0 be allowed?** It is. A rack can then pass while it stands on a spectator line, aimed away at its maximum angle. The alternative is a minimum.
 - **Should corrections be saved to a file after each round?** They're only shown on standard error when a run ends without a layout. So they're lost if the terminal has closed, or to SIGKILL or a power cut.
 
 ## Rules that must always hold
-1. A rack passes only if its shifted fallout circle stays at least the required separation from every spectator line and building.
+1. A rack passes only if its shifted fallout circle stays at least the required separation from every spectator line, crowd area and building. No passing rack, and no point of its circle, is inside a crowd area or a building, or nearer than the separation to one or to a spectator line.
 2. No rack is accepted with an aim angle beyond its caliber's maximum.
 3. A rack that has passed is never shown for editing, and is never changed.
 4. A final layout is printed only when every rack in it passes.
@@ -20,13 +19,13 @@
 - A clearance of exactly the separation passes, and so does exactly the maximum angle.
 - With a separation of 0, a circle may touch a spectator line or a wall.
 - Rounding never helps a rack to pass. Distances are rounded down to 0.01 ft, and a circle whose center has to be rounded grows by 0.01 ft.
-- A circle that's centered inside a building is also short by the distance to the nearest wall. That's rounded down too, so such a shortfall can be up to 0.01 ft low.
+- A circle that's centered inside a building or a crowd area is also short by the distance to the nearest side. That's rounded down too, so such a shortfall can be up to 0.01 ft low.
 - A correction may change a failing rack's position, caliber, bearing and angle. Deleting its line leaves it as it was. To add or drop a rack, edit the plan.
-- A draft's line is ignored, with a warning, if it can't be read, changes the site or names a rack that isn't failing. So are two lines for one rack. The other lines still count.
+- A draft's line is ignored, with a warning, if it can't be read, changes the site, such as by giving a crowd area, or names a rack that isn't failing. So are two lines for one rack. The other lines still count.
 - A draft that changes no rack is reopened if one of its lines was ignored, unless it's the same text that was saved the time before.
 - If the editor exits with an error, that draft isn't used. Anything that it saved is kept, and the message says where.
 - What the editor prints goes to the terminal, or to standard error if there's none, and never into the layout.
 - The editor shares the tool's standard input, so a line editor such as ed can't be typed at when that's a pipe.
-- The final layout has the separation, then the spectator lines and buildings, then the racks, in the plan's order. The plan's comments aren't copied.
+- The final layout has the separation, then the spectator lines, crowd areas and buildings, then the racks, in the plan's order. The plan's comments aren't copied.
 - A line ends at LF, CR LF or a lone CR. A comment can't have a vertical tab, a form feed, U+0085, U+2028 or U+2029, since some editors show what follows as a line of its own.
-- The name of a spectator line or a building can't have a comma, so that a forgotten name is noticed.
+- The name of a spectator line, a crowd area or a building can't have a comma, so that a forgotten name is noticed.

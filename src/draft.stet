@@ -35,7 +35,9 @@ pub fn write(review: Review, ignored: [Text]) -> Text {
     "These racks fail. Correct their lines, then save and quit to have them checked again."
   )
   out.add_comment("To give up, quit without changing a rack.")
-  out.add_comment("Fallout has to stay {separation} ft from spectator lines and buildings.")
+  out.add_comment(
+    "Fallout has to stay {separation} ft from spectator lines, crowd areas and buildings."
+  )
   out.add_comment(
     "X is feet east and Y feet north. A bearing is clockwise from north, an angle from vertical."
   )

@@ -44,6 +44,12 @@ test "a passed rack, a new rack and the site can't be edited" {
   ]
 }
 
+test "a draft can't add or change a crowd area" {
+  line = "crowd lawn 0,0 9,0 9,9"
+  expect read_sample(line)
+    == Corrections { setups: Map(), ignored: ["'{line}': the site can't be changed here"] }
+}
+
 test "neither of two lines for one rack is used" {
   expect read_sample(rack_b + rack_b.replace("0,200", "0,400"))
     == Corrections { setups: Map(), ignored: ["rack B has more than one line"] }

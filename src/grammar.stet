@@ -86,6 +86,7 @@ pub spec fn statement_of(words: [[u8]]) -> Statement? {
   if keyword == "separation" { return :separation(try separation_in(words[1..])) }
   if keyword == "spectators" { return :feature(try feature_in(:spectators, words[1..])) }
   if keyword == "building" { return :feature(try feature_in(:building, words[1..])) }
+  if keyword == "crowd" { return :feature(try feature_in(:crowd, words[1..])) }
   none
 }
 

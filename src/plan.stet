@@ -14,7 +14,7 @@ pub spec fn has_distinct_names(racks: [Rack]) -> Bool {
 }
 
 pub spec fn Plan.is_valid(self) -> Bool {
-  has_distinct_names(@racks) and @site.features.any(feature => feature.kind is :spectators)
+  has_distinct_names(@racks) and @site.features.any(feature => feature.kind is :spectators | :crowd)
 }
 
 pub type InvalidPlan = bad_line(line_number: Int, reason: Text) | no_separation | no_spectators
@@ -23,7 +23,7 @@ pub fn InvalidPlan.message(self) -> Text {
   match self {
     :bad_line(line_number, reason) => "line {line_number}: {reason}"
     :no_separation => "the plan has no 'separation' line"
-    :no_spectators => "the plan has no 'spectators' line"
+    :no_spectators => "the plan has no 'spectators' line and no 'crowd' line"
   }
 }
 
@@ -75,7 +75,9 @@ pub fn parse(text: Str) -> Plan {
   required = separation else fail InvalidPlan.no_separation
 
   // With nothing to measure against, racks would pass without being checked.
-  if not features.any(feature => feature.kind is :spectators) { fail InvalidPlan.no_spectators }
+  if not features.any(feature => feature.kind is :spectators | :crowd) {
+    fail InvalidPlan.no_spectators
+  }
 
   Plan { site: Site { separation: required, features }, racks }
 }

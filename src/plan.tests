@@ -9,15 +9,22 @@ test "a plan is written back as it was read" {
   expect parse(text).format().text == text
 }
 
+test "crowd areas may overlap anything, and keep their place among the other features" {
+  text = "separation 50\ncrowd barn 0,900 9,900 9,909\nspectators lawn -500,0 500,0\n"
+    + "crowd lawn 0,-9 900,0 0,999\nbuilding barn 0,900 9,900 9,909\n"
+  expect parse(text).format().text == text
+}
+
 test "racks may come first, and comments, CR LF and a byte-order mark are ignored" {
   text = "\u{feff}# The show\n\n{rack_a}{site_lines}".replace("\n", "\r\n")
   expect parse(text) == parse(site_lines + rack_a)
 }
 
-test "a plan needs one separation and a spectator line" {
+test "a plan needs one separation, and a spectator line or a crowd area" {
   expect parse("") fails :no_separation
   expect parse("spectators lawn 0,0 1,0") fails :no_separation
   expect parse("separation 5\nbuilding barn 0,0 1,0 1,1") fails :no_spectators
+  expect parse("separation 5\ncrowd lawn 0,0 1,0 1,1") succeeds
   expect parse(site_lines + "separation 0") fails :bad_line(4, "the separation is given twice")
 }
 

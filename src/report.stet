@@ -89,7 +89,7 @@ pub proof fn final_reads_back(review: Review, layout: Plan, text: Text) {
 fn row(entry: Entry, site: Site) -> List<Text> {
   circle = fallout.circle(entry.rack.setup)
   nearest = site.features.min_by(feature => safety.clearance(circle, feature))
-    else panic("a plan has a spectator line")
+    else panic("a plan has a spectator line or a crowd area")
   [
     entry.rack.name,
     "{circle.center.x},{circle.center.y}",

@@ -11,7 +11,7 @@ pub type Fault = too_steep | too_close(kind: Kind, name: Text, shortfall: Feet)
 // circle isn't inside it.
 pub spec fn keeps_clear(circle: Circle, feature: Feature, separation: Feet) -> Bool {
   not feature.comes_within(circle.radius.units + separation.units, circle.center)
-    and not feature.is_building_around(circle.center)
+    and not feature.is_area_around(circle.center)
 }
 
 // What it means for a rack to pass.
@@ -22,10 +22,10 @@ pub spec fn is_safe(setup: Setup, site: Site) -> Bool {
 }
 
 // Whether `gap` is the distance from the circle's center to the feature, rounded down to 0.01 ft,
-// less the radius. Inside a building that distance counts as negative.
+// less the radius. Inside an area that distance counts as negative.
 pub spec fn is_clearance(circle: Circle, feature: Feature, gap: Int) -> Bool {
   reach = circle.radius.units + gap
-  distance = if feature.is_building_around(circle.center) { -reach } else { reach }
+  distance = if feature.is_area_around(circle.center) { -reach } else { reach }
   not feature.comes_within(distance, circle.center)
     and feature.comes_within(distance + 1, circle.center)
 }
@@ -40,13 +40,13 @@ pub spec fn is_shortfall(fault: Fault, circle: Circle, feature: Feature, separat
 }
 
 // The gap from the circle's edge to the feature, which is negative if they overlap. A circle that's
-// centered in a building has to reach a wall before it starts to get clear.
+// centered in an area has to reach its outline before it starts to get clear.
 pub fn clearance(circle: Circle, feature: Feature) -> Feet {
   claim is_clearance(circle, feature, result.units)
   claim every limit: Int {
     if limit > 0 and circle.radius >= 0 {
       (circle.radius.units + result.units < limit)
-        == (feature.comes_within(limit, circle.center) or feature.is_building_around(circle.center))
+        == (feature.comes_within(limit, circle.center) or feature.is_area_around(circle.center))
     }
   }
 
@@ -86,12 +86,12 @@ pub fn faults(setup: Setup, site: Site) -> List<Fault> {
 }
 
 // The harm that must never happen: none of a passing rack's fallout lands near the spectators, or
-// near or on a building.
+// near or in a crowd area or a building.
 pub proof fn fallout_lands_clear(setup: Setup, site: Site, feature: Feature, spot: Point) {
   require faults(setup, site).is_empty(), site.features.has(feature)
   require fallout.circle(setup).covers(spot)
   claim not feature.comes_within(site.separation.units, spot)
-  claim if site.separation > 0 { not feature.is_building_around(spot) }
+  claim if site.separation > 0 { not feature.is_area_around(spot) }
 
   whole_circle_is_clear(fallout.circle(setup), feature, site.separation, spot)
 }
@@ -104,7 +104,7 @@ pub proof fn never_fires_over(setup: Setup, site: Site, feature: Feature, circle
   spec flight = Segment { from: circle.center, to: setup.position() }
   claim not feature.comes_within(site.separation.units, setup.position())
   claim if site.separation > 0 {
-    not feature.is_building_around(setup.position()) and not feature.is_in_the_way(flight)
+    not feature.is_area_around(setup.position()) and not feature.is_in_the_way(flight)
   }
 
   whole_circle_is_clear(circle, feature, site.separation, setup.position())

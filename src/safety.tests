@@ -48,6 +48,12 @@ test "a building has a wall from its last corner to its first, and a line doesn'
   expect faults(rack(0, 100), site_with(:spectators, points)) == []
 }
 
+test "a spectator line has no crowd side, even if it closes on itself" {
+  ring: List<Point> = [at(-900, -900), at(900, -900), at(900, 900), at(-900, 900), at(-900, -900)]
+  expect faults(rack(0, 100), site_with(:spectators, ring)) == []
+  expect faults(rack(0, 100), site_with(:crowd, ring)) == [:too_close(:crowd, "it", 1060)]
+}
+
 test "a circle that lies wholly inside a building fails" {
   hall = site_with(:building, [at(-900, -900), at(900, -900), at(900, 900), at(-900, 900)])
   expect faults(rack(0, 100), hall) == [:too_close(:building, "it", 1060)]

@@ -2,9 +2,10 @@
 import ./fallout { PlanCoordinate }
 import ./geometry { Distance, Feet, Point, Segment, is_inside, is_near }
 
-pub table Kind | noun: Str        | min_points: Int {
-  spectators   | "spectator line" | 2
-  building     | "building"       | 3
+pub table Kind | noun: Str        | min_points: Int | is_area: Bool {
+  spectators   | "spectator line" | 2               | false
+  building     | "building"       | 3               | true
+  crowd        | "crowd area"     | 3               | true
 }
 
 // One word that can be printed, and read back from a plan.
@@ -16,7 +17,7 @@ pub fn is_name(word: Str) -> Bool {
     and not word.chars.any(char => char.is_unsafe_to_print())
 }
 
-// A spectator line runs through its points. A building has them as its corners.
+// A spectator line runs through its points. A building or a crowd area has them as its corners.
 pub data Feature { kind: Kind, name: Name, points: List<Point> }
   where points.size >= kind.min_points, not name.has(','), points.all(point => is_on_plan(point))
 
@@ -28,40 +29,37 @@ pub type Separation = Feet where 0 <= it <= 10_000_000
 
 pub data Site { separation: Separation, features: List<Feature> }
 
-// Whether any part of the line, or of a wall, is less than `limit` hundredths of a foot away.
+// Claims don't use the table's column for this, so that they'd show a slip in it.
+pub spec fn Feature.has_outline(self) -> Bool { @kind is :building | :crowd }
+
+// Whether any part of the line or the outline is less than `limit` hundredths of a foot away.
 pub spec fn Feature.comes_within(self, limit: Int, point: Point) -> Bool {
   last = @points.size - 1
   (any i in 0..last {
     is_near(Segment { from: @points[i], to: @points[i + 1] }, point, limit)
-  })
-    or (@kind is :building
-      and is_near(Segment { from: @points[last], to: @points[0] }, point, limit))
+  }) or (@has_outline() and is_near(Segment { from: @points[last], to: @points[0] }, point, limit))
 }
 
-// Whether a straight path crosses or touches the line, or a wall.
+// Whether a straight path crosses or touches the line or the outline.
 pub spec fn Feature.is_in_the_way(self, path: Segment) -> Bool {
-  edge_count = if @kind is :building { @points.size } else { @points.size - 1 }
+  edge_count = if @has_outline() { @points.size } else { @points.size - 1 }
   any i in 0..edge_count { geometry.meets(geometry.wall_from(@points, i), path) }
 }
 
-// The distance from `point` to the line or to the nearest wall, rounded down.
+// The distance from `point` to the line or the outline, rounded down.
 pub fn Feature.distance(self, point: Point) -> Distance {
   claim every limit: Int { @comes_within(limit, point) == (result.units < limit) }
 
-  edges = match @kind {
-    :spectators => geometry.path(@points)
-    :building => geometry.outline(@points)
-  }
-
+  edges = if @kind.is_area { geometry.outline(@points) } else { geometry.path(@points) }
   edges.map(edge => edge.distance(point)).min() else panic("a feature has an edge")
 }
 
-pub spec fn Feature.is_building_around(self, point: Point) -> Bool {
-  @kind is :building and is_inside(@points, point)
+pub spec fn Feature.is_area_around(self, point: Point) -> Bool {
+  @has_outline() and is_inside(@points, point)
 }
 
 pub fn Feature.encloses(self, point: Point) -> Bool {
-  claim result == @is_building_around(point)
+  claim result == @is_area_around(point)
 
-  @kind is :building and geometry.surrounds(geometry.outline(@points), point)
+  @kind.is_area and geometry.surrounds(geometry.outline(@points), point)
 }

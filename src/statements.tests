@@ -40,6 +40,7 @@ test "a line of the wrong shape is refused" {
   expect parse(rack_with(angle: "1 5")) fails :bad_rack
   expect parse("spectators lawn 0,0") fails :bad_feature(:spectators)
   expect parse("building barn 0,0 1,1") fails :bad_feature(:building)
+  expect parse("crowd lawn 0,0 1,1") fails :bad_feature(:crowd)
   expect parse("spectators \u{1b}[2J 0,0 1,1") fails :bad_name
 }
 

@@ -89,10 +89,10 @@ proof fn whole_circle_is_clear(circle: Circle, feature: Feature, separation: Fee
   spec walk = Segment { from: circle.center, to: spot }
   claim not feature.comes_within(separation.units, spot)
   claim if separation > 0 {
-    not feature.is_in_the_way(walk) and not feature.is_building_around(spot)
+    not feature.is_in_the_way(walk) and not feature.is_area_around(spot)
   }
 
-  edge_count = if feature.kind is :building { feature.points.size } else { feature.points.size - 1 }
+  edge_count = if feature.has_outline() { feature.points.size } else { feature.points.size - 1 }
   prove every i in 0..edge_count {
     edge = geometry.wall_from(feature.points, i)
     not is_near(edge, spot, separation.units) and (separation <= 0 or not meets(edge, walk))
@@ -100,7 +100,5 @@ proof fn whole_circle_is_clear(circle: Circle, feature: Feature, separation: Fee
     edge_is_clear(circle, spot, geometry.wall_from(feature.points, i), separation.units)
   }
 
-  if separation > 0 and feature.kind is :building {
-    geometry.only_walls_divide(feature.points, walk)
-  }
+  if separation > 0 and feature.has_outline() { geometry.only_walls_divide(feature.points, walk) }
 }
