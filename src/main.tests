@@ -19,6 +19,7 @@ fn with_racks(racks: Str, scene: fn()) {
 test "a layout that passes is printed with its report" with scenarios {
   report = """
     # Every rack passes, with a clearance of at least 50 ft.
+    # No crowd area is given, so a rack behind a spectator line isn't noticed.
     # rack  fallout center  radius  clearance  nearest              status
     # A        0.00,405.00  210.00     195.00  spectator line lawn  as planned
     # B      600.00,500.00  140.00     160.00  building barn        as planned
@@ -214,6 +215,7 @@ test "what an editor saved before it failed is kept, but not used" with scenario
 const mended_layout = site_lines + mended_c + mended_d + """
 
   # Every rack passes, with a clearance of at least 50 ft.
+  # No crowd area is given, so a rack behind a spectator line isn't noticed.
   # rack  fallout center  radius  clearance  nearest              status
   # C        0.00,710.00  280.00     430.00  spectator line lawn  corrected
   # D      100.00,260.00  210.00      50.00  spectator line lawn  corrected
@@ -357,6 +359,20 @@ test "a crowd area needs no spectator line, and is named in the report" with sce
     # rack    fallout center  radius  clearance  nearest          status
     # A1         0.00,260.00  210.00      50.00  crowd area lawn  as planned
     # B1    -1040.00,-400.00  280.00     160.00  crowd area lawn  as planned
+    """
+  with_plan(layout, outcome => {
+    expect outcome == CommandResult { stdout: "{layout}\n{report}\n" }
+  })
+}
+
+test "with no crowd area a rack behind the line passes, and the report warns of that"
+    with scenarios {
+  layout = "separation 50\n" + lawn_line + behind_line
+  report = """
+    # Every rack passes, with a clearance of at least 50 ft.
+    # No crowd area is given, so a rack behind a spectator line isn't noticed.
+    # rack  fallout center  radius  clearance  nearest              status
+    # A1      0.00,-260.00  210.00      50.00  spectator line lawn  as planned
     """
   with_plan(layout, outcome => {
     expect outcome == CommandResult { stdout: "{layout}\n{report}\n" }

@@ -73,6 +73,10 @@ pub fn final(review: Review) -> Text {
   out.add_comment(
     "Every rack passes, with a clearance of at least {number(review.site.separation)} ft."
   )
+  if not review.site.features.any(feature => feature.kind is :crowd) {
+    out.add_comment("No crowd area is given, so a rack behind a spectator line isn't noticed.")
+  }
+
   for line in unicode.format_table(rows, [:left, :right, :right, :right]).lines() {
     out.add_comment(line)
   }
