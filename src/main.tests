@@ -378,3 +378,20 @@ test "with no crowd area a rack behind the line passes, and the report warns of 
     expect outcome == CommandResult { stdout: "{layout}\n{report}\n" }
   })
 }
+
+test "an outline that crosses, touches or doubles back on itself is refused" with scenarios {
+  (site, rack, line_number) = each(
+    (
+      "spectators lawn -600,-900 600,-900\nbuilding hall 0,0 2000,0 0,2000 2000,2000\n",
+      "100,1000",
+      3,
+    ),
+    ("crowd lawn 0,0 400,0 400,-400 200,0 0,-400\n", "200,900", 2),
+    (lawn_line + "building shed 0,900 100,900 200,900\n", "0,400", 3),
+  )
+  with_plan("separation 50\n{site}rack A1 at {rack} caliber 3 bearing 0 angle 0\n", outcome => {
+    expect outcome.exit_code == 2 and outcome.stdout == ""
+    expect outcome.stderr.starts_with("mortars: line {line_number}: ")
+    expect outcome.stderr.contains("outline")
+  })
+}
