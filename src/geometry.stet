@@ -88,6 +88,15 @@ pub spec fn meets(a: Segment, b: Segment) -> Bool {
   }
 }
 
+// Whether they do so anywhere but at the end of `a`.
+pub spec fn meets_before_end(a: Segment, b: Segment) -> Bool {
+  any along_a: Fraction {
+    any along_b: Fraction {
+      meets_at(a, along_a, b, along_b) and along_a.part < along_a.whole
+    }
+  }
+}
+
 // There's no way in or out of an outline except through a wall.
 pub proof fn only_walls_divide(corners: [Point], walk: Segment) {
   require every wall in walls_of(corners) { not meets(wall, walk) }

@@ -29,6 +29,8 @@ fn read_plan(path: Path) -> Plan {
     any io.read_text(from, _) returned text { from == path and describes(text, result) }
   }
 
+  claim if succeeds { result.is_valid() }
+
   // It only fails if the file can't be read, or isn't a valid plan.
   claim if fails {
     io.read_text(path, system.no_limit) failed _ or plan.parse failed _

@@ -1,6 +1,7 @@
 // Reads and writes a whole plan.
 import ./grammar { describes, features_among, racks_among, said_by, separations_among }
 import ./lines { lines_in }
+import ./outlines
 import ./site { Feature, Separation, Site }
 import ./statements { Rack }
 import ./writer { Writer }
@@ -13,8 +14,16 @@ pub spec fn has_distinct_names(racks: [Rack]) -> Bool {
   }
 }
 
+pub spec fn has_simple_outlines(features: [Feature]) -> Bool {
+  every feature in features {
+    if feature.has_outline() { outlines.is_simple(feature.points) }
+  }
+}
+
 pub spec fn Plan.is_valid(self) -> Bool {
-  has_distinct_names(@racks) and @site.features.any(feature => feature.kind is :spectators | :crowd)
+  has_distinct_names(@racks)
+    and has_simple_outlines(@site.features)
+    and @site.features.any(feature => feature.kind is :spectators | :crowd)
 }
 
 pub type InvalidPlan = bad_line(line_number: Int, reason: Text) | no_separation | no_spectators

@@ -1,0 +1,27 @@
+// Which outlines a building or a crowd area may have. One that crosses or touches itself is likely
+// to have its corners out of order, and then its inside isn't what the designer meant.
+import ./geometry { Point, meets, meets_before_end, wall_from }
+
+// A point that's repeated straight after itself counts once, as does the first repeated at the end.
+pub spec fn corners_of(points: [Point]) -> [Point] {
+  kept = points.deduped()
+  if kept.size > 1 and kept[kept.size - 1] == kept[0] { kept[..kept.size - 1] } else { kept }
+}
+
+// Whether two sides share no point, apart from their common corner if they're neighbors.
+pub spec fn keep_apart(corners: [Point], i: Int, j: Int) -> Bool {
+  require 0 <= i < j < corners.size
+
+  earlier = wall_from(corners, i)
+  later = wall_from(corners, j)
+  if j == i + 1 { return not meets_before_end(earlier, later) }
+  if i == 0 and j == corners.size - 1 { return not meets_before_end(later, earlier) }
+  not meets(earlier, later)
+}
+
+pub spec fn is_simple(points: [Point]) -> Bool {
+  corners = corners_of(points)
+  corners.size >= 3 and every j in 0..corners.size {
+    every i in 0..j { keep_apart(corners, i, j) }
+  }
+}
