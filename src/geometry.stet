@@ -1,6 +1,6 @@
 // Exact distances on the site plan. Lengths are whole hundredths of a foot, so no rounding error
 // can decide whether something is far enough away.
-part proofs/geometry, proofs/inside
+part proofs/geometry, proofs/inside, proofs/meeting
 
 pub type Feet = Decimal(2)
 
@@ -177,6 +177,41 @@ fn Segment.winding(self, point: Point) -> Int {
   if @from.y <= point.y < @to.y and side > 0 { return 1 }
   if @to.y <= point.y < @from.y and side < 0 { return -1 }
   0
+}
+
+pub fn Segment.west(self) -> Coordinate { min(@from.x, @to.x) }
+pub fn Segment.east(self) -> Coordinate { max(@from.x, @to.x) }
+fn Segment.south(self) -> Coordinate { min(@from.y, @to.y) }
+fn Segment.north(self) -> Coordinate { max(@from.y, @to.y) }
+
+// Whether the smallest upright boxes around the segments share a point.
+fn boxes_overlap(a: Segment, b: Segment) -> Bool {
+  a.west() <= b.east()
+    and b.west() <= a.east()
+    and a.south() <= b.north()
+    and b.south() <= a.north()
+}
+
+// Whether the segment crosses or touches the endless line through `other`.
+fn Segment.straddles(self, other: Segment) -> Bool {
+  start = cross(other.from, other.to, @from)
+  end = cross(other.from, other.to, @to)
+  min(start, end) <= 0 <= max(start, end)
+}
+
+pub fn Segment.touches(self, other: Segment) -> Bool {
+  claim result == meets(self, other) by { meeting_is_straddling(self, other) }
+
+  boxes_overlap(self, other) and @straddles(other) and other.straddles(self)
+}
+
+// Whether `next`, which starts where this segment ends, runs back along it.
+pub fn Segment.is_retraced_by(self, next: Segment) -> Bool {
+  claim if @from != @to and @to == next.from { result == meets_before_end(self, next) } by {
+    retracing_is_turning_back(self, next)
+  }
+
+  cross(@to, @from, next.to) == 0 and dot(@to, @from, next.to) > 0
 }
 
 // The segments that join each point to the next.

@@ -91,3 +91,23 @@ test "an outline surrounds the points that its walls make a full turn around" (g
 test "so does a triangle of any size" (a: Point, b: Point, c: Point, point: Point) {
   expect_same_as_angles([a, b, c], point)
 }
+
+test "segments touch if they cross, overlap or share an end, and a hundredth of a foot decides" {
+  fence = Segment { from: at(0, 0), to: at(10, 10) }
+  (from, to, is_touching) = each(
+    (at(0, 10), at(10, 0), true),
+    (at(5, 5), at(9, 0), true),
+    (at(5.01, 5), at(9, 0), false),
+    (at(2, 2), at(3, 3), true),
+    (at(10, 10), at(20, 20), true),
+    (at(10.01, 10.01), at(20, 20), false),
+  )
+  expect fence.touches(Segment { from, to }) == is_touching
+  expect Segment { from, to }.touches(fence) == is_touching
+}
+
+test "a segment is only retraced by one that turns straight back" {
+  fence = Segment { from: at(0, 0), to: at(10, 10) }
+  expect fence.is_retraced_by(Segment { from: fence.to, to: each(at(9, 9), at(0, 0), at(-5, -5)) })
+  expect not fence.is_retraced_by(Segment { from: fence.to, to: each(at(20, 20), at(0, 0.01)) })
+}
