@@ -3,7 +3,6 @@
 ## Open questions
 - **Which caliber figures should be used?** SPEC.md gives no radii, shifts or maximum angles. Those in src/calibers.stet are assumed: 70 ft of radius and 3.5 ft of shift per degree for each inch of shell, and at most 5 to 20 degrees. Someone who knows the local code has to confirm them before a real show relies on them.
 - **How far must fallout stay from a building?** SPEC.md gives a rule for spectator lines only. Buildings are held to the same separation.
-- **Should a building whose walls cross be refused?** Corners are joined in the order given. So `0,0 2000,0 0,2000 2000,2000` is two triangles and not a square, and a 3-inch rack at 100,1000 passes, inside the square that was probably meant. The alternative is to refuse such a plan.
 - **Should a separation of 0 be allowed?** It is. A rack can then pass while it stands on a spectator line, aimed away at its maximum angle. The alternative is a minimum.
 - **Should corrections be saved to a file after each round?** They're only shown on standard error when a run ends without a layout. So they're lost if the terminal has closed, or to SIGKILL or a power cut.
 
@@ -13,6 +12,7 @@
 3. A rack that has passed is never shown for editing, and is never changed.
 4. A final layout is printed only when every rack in it passes.
 5. No rack that's written in the plan is lost or renamed, none is added, and no correction changes the site.
+6. A plan is refused for an outline exactly when that outline has fewer than three corners, or crosses, touches or doubles back on itself. README.md says how corners are counted.
 
 ## Other rules
 - Numbers have at most two decimal places, and coordinates and the separation are at most 10,000,000 ft in size, which keeps the geometry exact. Any other number is refused, and never rounded.

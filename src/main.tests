@@ -395,3 +395,33 @@ test "an outline that crosses, touches or doubles back on itself is refused" wit
     expect outcome.stderr.contains("outline")
   })
 }
+
+test "a plan may have concave and closed outlines, and a line that crosses itself" with scenarios {
+  layout = """
+    separation 0.01
+    building hall 0,0 500,0 1000,0 1000,200 1000,200 200,200 200,1000 0,1000 0,0
+    crowd pier 1500,0 1500,1000 1700,1000 1700,0
+    spectators rope 0,1500 1000,1600 1000,1500 0,1600
+    rack A1 at 410.01,600 caliber 3 bearing 0 angle 0
+    rack A2 at 1200,600 caliber 2 bearing 90 angle 10
+    rack A3 at 700,1100 caliber 2.5 bearing 0 angle 20
+    """
+  report = """
+    # Every rack passes, with a clearance of at least 0.01 ft.
+    # rack  fallout center  radius  clearance  nearest              status
+    # A1     410.01,600.00  210.00       0.01  building hall        as planned
+    # A2    1270.00,600.00  140.00      90.00  crowd area pier      as planned
+    # A3    700.00,1275.00  175.00      78.73  spectator line rope  as planned
+    """
+  with_plan(layout, outcome => {
+    expect outcome == CommandResult { stdout: "{layout}\n\n{report}\n" }
+  })
+}
+
+test "a bad outline is refused before any editor opens" with scenarios {
+  with_session(unsafe_c + "crowd lawn 0,0 9,0 0,9 9,9\n", [mended_c], (outcome, drafts) => {
+    stderr = "mortars: line 5: the outline of crowd area lawn needs 3 or more different corners, in"
+      + " order, and can't cross, touch or double back on itself\n"
+    expect outcome == CommandResult { exit_code: 2, stderr } and drafts.is_empty()
+  })
+}

@@ -1,6 +1,6 @@
 // Which outlines a building or a crowd area may have. One that crosses or touches itself is likely
 // to have its corners out of order, and then its inside isn't what the designer meant.
-import ./geometry { Point, meets, meets_before_end, wall_from }
+import ./geometry { Point, Segment, meets, meets_before_end, wall_from }
 
 // A point that's repeated straight after itself counts once, as does the first repeated at the end.
 pub spec fn corners_of(points: [Point]) -> [Point] {
@@ -24,4 +24,40 @@ pub spec fn is_simple(points: [Point]) -> Bool {
   corners.size >= 3 and every j in 0..corners.size {
     every i in 0..j { keep_apart(corners, i, j) }
   }
+}
+
+pub fn is_allowed(points: [Point]) -> Bool {
+  claim result == is_simple(points)
+
+  corners = without_repeats(points)
+  if corners.size < 3 { return false }
+
+  sides = geometry.outline(corners)
+  for j in 0..sides.size {
+    for i in 0..j {
+      if sides_clash(sides, i, j) { return false }
+    }
+  }
+
+  true
+}
+
+fn without_repeats(points: [Point]) -> List<Point> {
+  claim result == corners_of(points)
+  claim if result.size > 1 {
+    every i in 0..result.size { wall_from(result, i).from != wall_from(result, i).to }
+  }
+
+  var corners = copy points
+  corners.dedup()
+  if corners.size > 1 and corners.last() == corners.first() { _ = corners.pop() }
+  corners
+}
+
+fn sides_clash(sides: [Segment], i: Int, j: Int) -> Bool {
+  require 0 <= i < j < sides.size
+
+  if j == i + 1 { return sides[i].is_retraced_by(sides[j]) }
+  if i == 0 and j == sides.size - 1 { return sides[j].is_retraced_by(sides[i]) }
+  sides[i].touches(sides[j])
 }

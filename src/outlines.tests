@@ -40,13 +40,20 @@ fn plan_with(kind: Kind, points: Str) -> Text {
   "separation 50\nspectators lawn 0,0 1,0\n{kind.name} it {points}\n"
 }
 
-fn expect_verdict(points: Str, is_allowed: Bool) {
+fn refusal_of(text: Str) -> Text? {
+  _ = plan.parse(text) catch e { return e.message() }
+  none
+}
+
+fn expect_verdict(points: Str, is_fine: Bool) {
   for kind in Kind.all {
     text = plan_with(kind, points)
-    if is_allowed or kind is :spectators {
+    if is_fine or kind is :spectators {
       expect plan.parse(text).format().text == text
     } else {
-      expect plan.parse(text) fails :bad_line(3, _)
+      expect refusal_of(text) is some(message)
+        and message.starts_with("line 3: ")
+        and message.contains("outline")
     }
   }
 }
@@ -55,4 +62,34 @@ fn expect_verdict(points: Str, is_allowed: Bool) {
 test "a plan is refused exactly when its outline breaks the rules" (written: Written) {
   spots: List<Spot> = written.map(((x, y)) => (Int(x), Int(y)))
   expect_verdict(spots.map(((x, y)) => "{x},{y}").join(" "), follows_rules(spots))
+}
+
+test "either direction, a concave shape, a corner along a side and repeats are all fine" {
+  points = each(
+    "0,0 9,0 0,9",
+    "0,0 0,9 9,0",
+    "0,0 8,0 8,4 4,4 4,8 0,8",
+    "4,0 9,0 0,9 0,0 2,0",
+    "0,0 0,0 9,0 9,0 9,0 0,9 0,0 0,0",
+    "0,0 400,0 400,-400 200,-0.01 0,-400",
+    "0,0 9,0 9,5 6,5 6,1 3,1 3,5 0,5",
+    "-10000000,-10000000 10000000,10000000 9999999.99,9999999.98",
+  )
+  expect_verdict(points, true)
+}
+
+test "too few corners, a crossing, a touch and doubling back are all refused" {
+  points = each(
+    "0,0 9,9",
+    "0,0 9,9 0,0",
+    "0,0 9,9 9,9 0,0",
+    "0,0 2000,0 0,2000 2000,2000",
+    "0,0 400,0 400,-400 200,0 0,-400",
+    "0,0 4,4 8,0 8,8 4,4 0,8",
+    "0,0 9,0 0,9 0,0 9,0 0,9",
+    "0,0 9,0 5,0 5,5",
+    "0,0 5,0 5,5 9,0",
+    "-10000000,-10000000 10000000,10000000 9999999.99,9999999.99",
+  )
+  expect_verdict(points, false)
 }

@@ -36,6 +36,11 @@ pub fn InvalidPlan.message(self) -> Text {
   }
 }
 
+fn bad_outline(feature: Feature) -> Text {
+  "the outline of {feature.kind.noun} {feature.name} needs 3 or more different corners, in order,"
+    + " and can't cross, touch or double back on itself"
+}
+
 pub fn parse(text: Str) -> Plan {
   // Nothing that's written is lost or changed, and nothing is made up.
   claim if succeeds { describes(text, result) and result.is_valid() }
@@ -53,7 +58,7 @@ pub fn parse(text: Str) -> Plan {
     invariant not said.has(none)
     invariant separations_among(said) == if separation is some(feet) { [feet] } else { [] }
     invariant features_among(said) == features and racks_among(said) == racks
-    invariant has_distinct_names(racks)
+    invariant has_distinct_names(racks) and has_simple_outlines(features)
     invariant every name: Text { rack_names.has(name) == racks.any(rack => rack.name == name) }
 
     proof grammar.split_at_line(lines_in(text), index)
@@ -69,9 +74,18 @@ pub fn parse(text: Str) -> Plan {
 
         separation = feet
       }
-      :feature(feature) => features.push(feature)
+      :feature(feature) => {
+        if feature.kind.is_area and not outlines.is_allowed(feature.points) {
+          prove features_among(grammar.statements_in(text)).has(feature)
+          prove not has_simple_outlines(features_among(grammar.statements_in(text)))
+          fail InvalidPlan.bad_line(index + 1, bad_outline(feature))
+        }
+
+        features.push(feature)
+      }
       :rack(rack) => {
         if rack_names.has(rack.name) {
+          proof repeat_spoils_names(racks, rack, racks_among(grammar.statements_in(text)))
           fail InvalidPlan.bad_line(index + 1, "there's already a rack {rack.name}")
         }
 
@@ -89,6 +103,13 @@ pub fn parse(text: Str) -> Plan {
   }
 
   Plan { site: Site { separation: required, features }, racks }
+}
+
+proof fn repeat_spoils_names(earlier: [Rack], rack: Rack, all: [Rack]) {
+  require earlier.any(each => each.name == rack.name), (earlier + [rack]).is_prefix_of(all)
+  claim not has_distinct_names(all)
+
+  prove all[earlier.size] == rack
 }
 
 // The harm that must never happen: a plan is accepted without a rack that the designer wrote in it.
