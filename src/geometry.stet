@@ -179,17 +179,42 @@ fn Segment.winding(self, point: Point) -> Int {
   0
 }
 
-pub fn Segment.west(self) -> Coordinate { min(@from.x, @to.x) }
-pub fn Segment.east(self) -> Coordinate { max(@from.x, @to.x) }
-fn Segment.south(self) -> Coordinate { min(@from.y, @to.y) }
-fn Segment.north(self) -> Coordinate { max(@from.y, @to.y) }
+// A rectangle whose sides run east and north.
+pub data Bounds { west: Coordinate, east: Coordinate, south: Coordinate, north: Coordinate }
 
-// Whether the smallest upright boxes around the segments share a point.
-fn boxes_overlap(a: Segment, b: Segment) -> Bool {
-  a.west() <= b.east()
-    and b.west() <= a.east()
-    and a.south() <= b.north()
-    and b.south() <= a.north()
+pub fn Segment.bounds(self) -> Bounds {
+  Bounds {
+    west: min(@from.x, @to.x),
+    east: max(@from.x, @to.x),
+    south: min(@from.y, @to.y),
+    north: max(@from.y, @to.y),
+  }
+}
+
+pub fn Bounds.overlaps(self, other: Bounds) -> Bool {
+  @west <= other.east and other.west <= @east and @south <= other.north and other.south <= @north
+}
+
+pub spec fn Bounds.contains(self, other: Bounds) -> Bool {
+  @west <= other.west and other.east <= @east and @south <= other.south and other.north <= @north
+}
+
+pub fn bounds_around(segments: [Segment]) -> Bounds {
+  require segments.size >= 1
+  claim every segment in segments { result.contains(segment.bounds()) }
+
+  var all = segments[0].bounds()
+  for segment in segments {
+    one = segment.bounds()
+    all = Bounds {
+      west: min(all.west, one.west),
+      east: max(all.east, one.east),
+      south: min(all.south, one.south),
+      north: max(all.north, one.north),
+    }
+  }
+
+  all
 }
 
 // Whether the segment crosses or touches the endless line through `other`.
@@ -202,7 +227,7 @@ fn Segment.straddles(self, other: Segment) -> Bool {
 pub fn Segment.touches(self, other: Segment) -> Bool {
   claim result == meets(self, other) by { meeting_is_straddling(self, other) }
 
-  boxes_overlap(self, other) and @straddles(other) and other.straddles(self)
+  @bounds().overlaps(other.bounds()) and @straddles(other) and other.straddles(self)
 }
 
 // Whether `next`, which starts where this segment ends, runs back along it.

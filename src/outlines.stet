@@ -33,13 +33,50 @@ pub fn is_allowed(points: [Point]) -> Bool {
   if corners.size < 3 { return false }
 
   sides = geometry.outline(corners)
-  for j in 0..sides.size {
-    for i in 0..j {
-      if sides_clash(sides, i, j) { return false }
+  run_size = sides.size.isqrt()
+  var start = 0
+  while start < sides.size {
+    invariant every j in 0..sides.size {
+      every i in 0..min(start, j) { keep_apart(corners, i, j) }
     }
+
+    end = min(start + run_size, sides.size)
+    if run_clashes(sides, start, end) { return false }
+    start = end
   }
 
   true
+}
+
+// Whether any side from `start` up to `end` clashes with a later one. A traced outline has too many
+// sides to try every pair, but most of them lie outside the bounds of any short run.
+fn run_clashes(sides: [Segment], start: Int, end: Int) -> Bool {
+  require 0 <= start < end <= sides.size
+  proved require every i, side in sides {
+    side.to == sides[if i + 1 < sides.size { i + 1 } else { 0 }].from
+  }
+
+  claim result == any j in start..sides.size {
+    any i in start..min(end, j) { sides_clash(sides, i, j) }
+  }
+
+  bounds = geometry.bounds_around(sides[start..end])
+  for j in start..sides.size {
+    // Neighbors share a corner, so their bounds overlap too.
+    prove every i in start..min(end, j) {
+      if sides_clash(sides, i, j) { bounds.overlaps(sides[j].bounds()) }
+    } by {
+      prove bounds.contains(sides[i].bounds())
+      prove sides[i].bounds().overlaps(sides[j].bounds())
+    }
+
+    if not bounds.overlaps(sides[j].bounds()) { continue }
+    for i in start..min(end, j) {
+      if sides_clash(sides, i, j) { return true }
+    }
+  }
+
+  false
 }
 
 fn without_repeats(points: [Point]) -> List<Point> {

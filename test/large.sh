@@ -28,3 +28,24 @@ EDITOR='sh editor' "$PROGRAM" show > final
 test "$(cat shown)" = 5000
 sed 's/,100 caliber/,1500 caliber/' show > expected
 grep '^[^#]' final | diff expected -
+
+# A traced outline with 200,000 corners is accepted, and refused once two of them are swapped.
+traced() {
+  awk -v swapped="$1" 'BEGIN {
+    printf "separation 50\ncrowd bowl"
+    for (i = 0; i < 200000; i++) {
+      turn = (swapped && (i == 1000 || i == 150000) ? 151000 - i : i) * 6.283185307179586 / 200000
+      printf " %.2f,%.2f", 1000000 * cos(turn), 1000000 * sin(turn)
+    }
+    print "\nrack A at 2000000,0 caliber 3 bearing 0 angle 0"
+  }'
+}
+traced 0 > show
+"$PROGRAM" show > final
+grep -q 'crowd area bowl' final
+
+traced 1 > show
+code=0
+"$PROGRAM" show 2> err || code=$?
+test "$code" = 2
+grep -q 'line 2: the outline' err

@@ -1,4 +1,4 @@
-// Why cross products and boxes tell whether two segments meet.
+// Why cross products and bounds tell whether two segments meet.
 part of geometry
 
 // A weighted mean of two numbers lies between them.
@@ -24,10 +24,10 @@ proof fn equal_means_overlap(
   mean_is_between(b0, b1, other, whole)
 }
 
-// The spot where they meet is in both boxes, and on the line through `b`.
+// The spot where they meet is within the bounds of both, and on the line through `b`.
 proof fn meeting_straddles(a: Segment, along_a: Fraction, b: Segment, along_b: Fraction) {
   require meets_at(a, along_a, b, along_b)
-  claim boxes_overlap(a, b) and a.straddles(b)
+  claim a.bounds().overlaps(b.bounds()) and a.straddles(b)
 
   Fraction { part, whole } = along_a
   other = along_b.part
@@ -47,15 +47,15 @@ proof fn meeting_straddles(a: Segment, along_a: Fraction, b: Segment, along_b: F
 spec fn spans(segment: Segment, point: Point) -> Bool {
   Segment { from, to } = segment
   point == from
-    or (from.x != to.x and segment.west() <= point.x <= segment.east())
-    or (from.y != to.y and segment.south() <= point.y <= segment.north())
+    or (from.x != to.x and segment.bounds().west <= point.x <= segment.bounds().east)
+    or (from.y != to.y and segment.bounds().south <= point.y <= segment.bounds().north)
 }
 
 // How far along the segment such a point is.
 spec fn spot_of(segment: Segment, point: Point) -> Fraction {
   Segment { from, to } = segment
   if point == from { return Fraction { part: 0, whole: 1 } }
-  if from.x != to.x and segment.west() <= point.x <= segment.east() {
+  if from.x != to.x and segment.bounds().west <= point.x <= segment.bounds().east {
     Fraction {
       part: (point.x.units - from.x.units).abs(),
       whole: (to.x.units - from.x.units).abs(),
@@ -95,7 +95,7 @@ proof fn spanned_end_meets(a: Segment, b: Segment, end: Point) {
 }
 
 proof fn straddlers_meet(a: Segment, b: Segment) {
-  require boxes_overlap(a, b), a.straddles(b), b.straddles(a)
+  require a.bounds().overlaps(b.bounds()), a.straddles(b), b.straddles(a)
   claim meets(a, b)
 
   if cross(a.from, a.to, b.from) != cross(a.from, a.to, b.to) {
@@ -114,7 +114,7 @@ proof fn straddlers_meet(a: Segment, b: Segment) {
 }
 
 proof fn meeting_is_straddling(a: Segment, b: Segment) {
-  spec is_straddling = boxes_overlap(a, b) and a.straddles(b) and b.straddles(a)
+  spec is_straddling = a.bounds().overlaps(b.bounds()) and a.straddles(b) and b.straddles(a)
   claim meets(a, b) == is_straddling
 
   if is_straddling {
