@@ -425,3 +425,12 @@ test "a bad outline is refused before any editor opens" with scenarios {
     expect outcome == CommandResult { exit_code: 2, stderr } and drafts.is_empty()
   })
 }
+
+test "a separation of 0 is refused, however it's written" with scenarios {
+  zero = each("0", "0.0", "0.00", "00", "-0", "+0", "0.000", ".0", "0e0")
+  on_line = "rack A1 at 0,0 caliber 3 bearing 0 angle 20\n"
+  with_plan("separation {zero}\n" + lawn_line + on_line, outcome => {
+    expect outcome.exit_code == 2 and outcome.stdout == ""
+    expect outcome.stderr.starts_with("mortars: line 1: ")
+  })
+}
