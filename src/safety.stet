@@ -91,7 +91,7 @@ pub proof fn fallout_lands_clear(setup: Setup, site: Site, feature: Feature, spo
   require faults(setup, site).is_empty(), site.features.has(feature)
   require fallout.circle(setup).covers(spot)
   claim not feature.comes_within(site.separation.units, spot)
-  claim if site.separation > 0 { not feature.is_area_around(spot) }
+  claim not feature.is_area_around(spot)
 
   whole_circle_is_clear(fallout.circle(setup), feature, site.separation, spot)
 }
@@ -103,9 +103,7 @@ pub proof fn never_fires_over(setup: Setup, site: Site, feature: Feature, circle
 
   spec flight = Segment { from: circle.center, to: setup.position() }
   claim not feature.comes_within(site.separation.units, setup.position())
-  claim if site.separation > 0 {
-    not feature.is_area_around(setup.position()) and not feature.is_in_the_way(flight)
-  }
+  claim not feature.is_area_around(setup.position()) and not feature.is_in_the_way(flight)
 
   whole_circle_is_clear(circle, feature, site.separation, setup.position())
 }
