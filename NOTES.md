@@ -3,7 +3,6 @@
 ## Open questions
 - **Which caliber figures should be used?** SPEC.md gives no radii, shifts or maximum angles. Those in src/calibers.stet are assumed: 70 ft of radius and 3.5 ft of shift per degree for each inch of shell, and at most 5 to 20 degrees. Someone who knows the local code has to confirm them before a real show relies on them.
 - **How far must fallout stay from a building?** SPEC.md gives a rule for spectator lines only. Buildings are held to the same separation.
-- **Should a separation of 0 be allowed?** It is. A rack can then pass while it stands on a spectator line, aimed away at its maximum angle. The alternative is a minimum.
 - **Should corrections be saved to a file after each round?** They're only shown on standard error when a run ends without a layout. So they're lost if the terminal has closed, or to SIGKILL or a power cut.
 
 ## Rules that must always hold
@@ -17,7 +16,6 @@
 ## Other rules
 - Numbers have at most two decimal places, and coordinates and the separation are at most 10,000,000 ft in size, which keeps the geometry exact. Any other number is refused, and never rounded.
 - A clearance of exactly the separation passes, and so does exactly the maximum angle.
-- With a separation of 0, a circle may touch a spectator line or a wall.
 - Rounding never helps a rack to pass. Distances are rounded down to 0.01 ft, and a circle whose center has to be rounded grows by 0.01 ft.
 - A circle that's centered inside a building or a crowd area is also short by the distance to the nearest side. That's rounded down too, so such a shortfall can be up to 0.01 ft low.
 - A correction may change a failing rack's position, caliber, bearing and angle. Deleting its line leaves it as it was. To add or drop a rack, edit the plan.

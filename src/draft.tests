@@ -35,10 +35,10 @@ test "a slip in one line doesn't lose the others" {
 }
 
 test "a passed rack, a new rack and the site can't be edited" {
-  corrections = read_sample("separation 0\n" + rack_a + rack_a.replace("A", "Z"))
+  corrections = read_sample("separation 1\n" + rack_a + rack_a.replace("A", "Z"))
   expect corrections.setups.is_empty()
   expect corrections.ignored == [
-    "'separation 0': the site can't be changed here",
+    "'separation 1': the site can't be changed here",
     "rack A isn't one of the failing racks",
     "rack Z isn't one of the failing racks",
   ]

@@ -25,7 +25,7 @@ test "a plan needs one separation, and a spectator line or a crowd area" {
   expect parse("spectators lawn 0,0 1,0") fails :no_separation
   expect parse("separation 5\nbuilding barn 0,0 1,0 1,1") fails :no_spectators
   expect parse("separation 5\ncrowd lawn 0,0 1,0 1,1") succeeds
-  expect parse(site_lines + "separation 0") fails :bad_line(4, "the separation is given twice")
+  expect parse(site_lines + "separation 1") fails :bad_line(4, "the separation is given twice")
 }
 
 test "two racks can't share a name" {

@@ -1,7 +1,7 @@
 // Decides whether a rack passes.
 import ./fallout { Circle, Setup }
 import ./geometry { Feet, Point, Segment }
-import ./site { Feature, Kind, Site }
+import ./site { Feature, Kind, Separation, Site }
 
 part proofs/safety
 

@@ -81,10 +81,10 @@ test "a slanted wall has a building on one side, and open ground on the other" {
   expect faults(rack(1000, 3700), hall) == []
 }
 
-test "with no separation a circle may touch a line, even where its rack stands, but not cross it" {
-  site = Site { ..lawn(), separation: 0 }
-  expect faults(rack(0, 0, angle: 20), site) == []
-  expect faults(rack(0, -0.01, angle: 20), site) == [:too_close(:spectators, "it", 0.01)]
+test "with the least separation a rack may stand just off a line, but not on it" {
+  site = Site { ..lawn(), separation: 0.01 }
+  expect faults(rack(0, 0.01, angle: 20), site) == []
+  expect faults(rack(0, 0, angle: 20), site) == [:too_close(:spectators, "it", 0.01)]
 }
 
 // In hundreds of feet, so that racks are often inside a crowd area, beside it and clear of it.

@@ -25,7 +25,8 @@ fn is_on_plan(point: Point) -> Bool {
   PlanCoordinate.of(point.x) is not none and PlanCoordinate.of(point.y) is not none
 }
 
-pub type Separation = Feet where 0 <= it <= 10_000_000
+// With no separation at all, a rack could stand on a spectator line.
+pub type Separation = Feet where 0.01 <= it <= 10_000_000
 
 pub data Site { separation: Separation, features: List<Feature> }
 

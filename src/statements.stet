@@ -27,7 +27,7 @@ pub fn Mistake.message(self) -> Text {
   match self {
     :unknown_keyword(word) => "'{word}' isn't separation, spectators, crowd, building or rack"
     :hidden_line_break => "a comment has a character that some editors show as a line break"
-    :bad_separation => "expected 'separation FEET', from 0 to 10000000, {precision}"
+    :bad_separation => "expected 'separation FEET', from 0.01 to 10000000, {precision}"
     :bad_feature(kind) => "expected '{kind.name} NAME' and at least {kind.min_points} X,Y points"
       + if kind.is_area { " around its outline" } else { "" }
     :bad_rack => "expected 'rack NAME at X,Y caliber INCHES bearing DEGREES angle DEGREES'"

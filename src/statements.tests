@@ -31,7 +31,7 @@ test "a number that's out of range or too fine is refused, and never rounded" {
   expect parse(rack_with(caliber: each("7", "3.01", "0", "three"))) fails :bad_caliber(_)
   expect parse(rack_with(bearing: each("-1", "360.01", "N"))) fails :bad_bearing(_)
   expect parse(rack_with(angle: each("-30", "90.01", "20.001", "1e99"))) fails :bad_angle(_)
-  expect parse("separation " + each("", "-1", "10000001", "5 ft")) fails :bad_separation
+  expect parse("separation " + each("", "-1", "0", "10000001", "5 ft")) fails :bad_separation
 }
 
 test "a line of the wrong shape is refused" {

@@ -62,11 +62,11 @@ proof fn meeting_is_near_center(
 }
 
 proof fn edge_is_clear(circle: Circle, spot: Point, edge: Segment, gap: Int) {
-  require circle.covers(spot), not is_near(edge, circle.center, circle.radius.units + gap)
+  require circle.covers(spot), gap > 0, not is_near(edge, circle.center, circle.radius.units + gap)
 
   spec walk = Segment { from: circle.center, to: spot }
   claim not is_near(edge, spot, gap)
-  claim if gap > 0 { not meets(edge, walk) }
+  claim not meets(edge, walk)
 
   prove every along: Fraction { not is_near_at(edge, along, spot, gap) } by {
     if is_near_at(edge, along, spot, gap) {
@@ -75,30 +75,33 @@ proof fn edge_is_clear(circle: Circle, spot: Point, edge: Segment, gap: Int) {
   }
 
   prove every along: Fraction {
-    every out: Fraction { gap <= 0 or not meets_at(edge, along, walk, out) }
+    every out: Fraction { not meets_at(edge, along, walk, out) }
   } by {
-    if gap > 0 and meets_at(edge, along, walk, out) {
+    if meets_at(edge, along, walk, out) {
       meeting_is_near_center(circle, spot, edge, along, out, gap)
     }
   }
 }
 
-proof fn whole_circle_is_clear(circle: Circle, feature: Feature, separation: Feet, spot: Point) {
+proof fn whole_circle_is_clear(
+  circle: Circle,
+  feature: Feature,
+  separation: Separation,
+  spot: Point,
+) {
   require circle.covers(spot), keeps_clear(circle, feature, separation)
 
   spec walk = Segment { from: circle.center, to: spot }
   claim not feature.comes_within(separation.units, spot)
-  claim if separation > 0 {
-    not feature.is_in_the_way(walk) and not feature.is_area_around(spot)
-  }
+  claim not feature.is_in_the_way(walk) and not feature.is_area_around(spot)
 
   edge_count = if feature.has_outline() { feature.points.size } else { feature.points.size - 1 }
   prove every i in 0..edge_count {
     edge = geometry.wall_from(feature.points, i)
-    not is_near(edge, spot, separation.units) and (separation <= 0 or not meets(edge, walk))
+    not is_near(edge, spot, separation.units) and not meets(edge, walk)
   } by {
     edge_is_clear(circle, spot, geometry.wall_from(feature.points, i), separation.units)
   }
 
-  if separation > 0 and feature.has_outline() { geometry.only_walls_divide(feature.points, walk) }
+  if feature.has_outline() { geometry.only_walls_divide(feature.points, walk) }
 }
