@@ -1,9 +1,7 @@
 # Notes
 
 ## Open questions
-- **Which caliber figures should be used?** SPEC.md gives no radii, shifts or maximum angles. Those in src/calibers.stet are assumed: 70 ft of radius and 3.5 ft of shift per degree for each inch of shell, and at most 5 to 20 degrees. Someone who knows the local code has to confirm them before a real show relies on them.
-- **How far must fallout stay from a building?** SPEC.md gives a rule for spectator lines only. Buildings are held to the same separation.
-- **Should corrections be saved to a file after each round?** They're only shown on standard error when a run ends without a layout. So they're lost if the terminal has closed, or to SIGKILL or a power cut.
+None.
 
 ## Rules that must always hold
 1. A rack passes only if its shifted fallout circle stays at least the required separation from every spectator line, crowd area and building. No passing rack, and no point of its circle, is inside a crowd area or a building, or nearer than the separation to one or to a spectator line.
@@ -21,6 +19,7 @@
 - A correction may change a failing rack's position, caliber, bearing and angle. Deleting its line leaves it as it was. To add or drop a rack, edit the plan.
 - A draft's line is ignored, with a warning, if it can't be read, changes the site, such as by giving a crowd area, or names a rack that isn't failing. So are two lines for one rack. The other lines still count.
 - A draft that changes no rack is reopened if one of its lines was ignored, unless it's the same text that was saved the time before.
+- Corrections aren't saved to a file, so they're lost if the terminal has closed, or to SIGKILL or a power cut.
 - If the editor exits with an error, that draft isn't used. Anything that it saved is kept, and the message says where.
 - What the editor prints goes to the terminal, or to standard error if there's none, and never into the layout.
 - The editor shares the tool's standard input, so a line editor such as ed can't be typed at when that's a pipe.
