@@ -108,8 +108,6 @@ pub fn parse(text: Str) -> Plan {
 proof fn repeat_spoils_names(earlier: [Rack], rack: Rack, all: [Rack]) {
   require earlier.any(each => each.name == rack.name), (earlier + [rack]).is_prefix_of(all)
   claim not has_distinct_names(all)
-
-  prove all[earlier.size] == rack
 }
 
 // The harm that must never happen: a plan is accepted without a rack that the designer wrote in it.

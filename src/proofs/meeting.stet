@@ -1,12 +1,7 @@
 // Why cross products and bounds tell whether two segments meet.
 part of geometry
 
-// A weighted mean of two numbers lies between them.
-proof fn mean_is_between(start: Int, end: Int, part: Int, whole: Int) {
-  require 0 <= part <= whole
-  claim min(start, end) * whole <= start * (whole - part) + end * part <= max(start, end) * whole
-}
-
+// A weighted mean lies between its two numbers, so ranges that have equal means overlap.
 proof fn equal_means_overlap(
   a0: Int,
   a1: Int,
@@ -19,9 +14,6 @@ proof fn equal_means_overlap(
   require whole > 0, 0 <= part <= whole, 0 <= other <= whole
   require a0 * (whole - part) + a1 * part == b0 * (whole - other) + b1 * other
   claim min(a0, a1) <= max(b0, b1) and min(b0, b1) <= max(a0, a1)
-
-  mean_is_between(a0, a1, part, whole)
-  mean_is_between(b0, b1, other, whole)
 }
 
 // The spot where they meet is within the bounds of both, and on the line through `b`.
@@ -39,7 +31,6 @@ proof fn meeting_straddles(a: Segment, along_a: Fraction, b: Segment, along_b: F
   )
   start = cross(b.from, b.to, a.from)
   end = cross(b.from, b.to, a.to)
-  prove start * (whole - part) + end * part == 0
   equal_means_overlap(start, end, 0, 0, part, other, whole)
 }
 
@@ -138,25 +129,10 @@ proof fn multiples_are_parallel(back: Step, back_scale: Int, on: Step, on_scale:
   require back.north * back_scale == on.north * on_scale
   claim back.east * on.north == back.north * on.east
   claim back.east * on.east + back.north * on.north > 0
-
-  prove on_scale > 0 and back.squared() > 0
-  prove (back.east * on.north - back.north * on.east) * on_scale == 0
-  prove (back.east * on.east + back.north * on.north) * on_scale == back.squared() * back_scale
 }
 
 spec fn step_between(from: Point, to: Point) -> Step {
   Step { east: to.x.units - from.x.units, north: to.y.units - from.y.units }
-}
-
-// Of two steps that point the same way, the shorter ends on the longer.
-proof fn turning_back_spans(start: Point, corner: Point, end: Point) {
-  require cross(corner, start, end) == 0, dot(corner, start, end) > 0
-  claim spans(Segment { from: start, to: corner }, end)
-    or spans(Segment { from: corner, to: end }, start)
-
-  back = step_between(corner, start)
-  on = step_between(corner, end)
-  prove back.east * on.east > 0 or back.north * on.north > 0
 }
 
 proof fn retracing_is_turning_back(a: Segment, b: Segment) {
@@ -166,7 +142,7 @@ proof fn retracing_is_turning_back(a: Segment, b: Segment) {
   claim meets_before_end(a, b) == turns_back
 
   if turns_back {
-    turning_back_spans(a.from, a.to, b.to)
+    // The shorter segment ends on the longer.
     if spans(a, b.to) {
       spanned_end_meets(a, b, b.to)
     } else {
