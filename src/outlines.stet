@@ -62,6 +62,10 @@ fn run_clashes(sides: [Segment], start: Int, end: Int) -> Bool {
 
   bounds = geometry.bounds_around(sides[start..end])
   for j in start..sides.size {
+    invariant every done in start..j {
+      every i in start..min(end, done) { not sides_clash(sides, i, done) }
+    }
+
     // Neighbors share a corner, so their bounds overlap too.
     prove every i in start..min(end, j) {
       if sides_clash(sides, i, j) { bounds.overlaps(sides[j].bounds()) }
