@@ -8,6 +8,7 @@ import ./review { Entry, Review }
 import ./safety { Fault, is_safe }
 import ./site { Site }
 import ./statements { Statement, number }
+import ./winds { Wind }
 import ./writer { Writer }
 
 // Each rack's line, below its faults.
@@ -26,8 +27,13 @@ fn describe(fault: Fault, setup: Setup) -> Text {
   match fault {
     :too_steep => "angle {number(setup.angle)} is over the maximum of"
       + " {number(setup.caliber.max_angle)} for caliber {number(setup.caliber.inches)}"
-    :too_close(kind, name, shortfall) => "{shortfall} ft short of clearing {kind.noun} {name}"
+    :too_close(kind, name, shortfall, wind) => "{shortfall} ft short of clearing {kind.noun} {name}"
+      + if wind is some(worst) { " in wind {describe_wind(worst)}" } else { "" }
   }
+}
+
+fn describe_wind(wind: Wind) -> Text {
+  "from {statements.direction_word(wind.from)} speed {number(wind.speed)}"
 }
 
 // Where things stand when a run ends without a layout. The corrections aren't saved anywhere else.

@@ -19,7 +19,8 @@ test "corrected racks are checked again" {
   var review = sample()
   review.correct(Map.of_pairs([("B", north_by(260)), ("C", north_by(250))]))
   expect review.entries.map(entry => entry.was_corrected) == [false, true, true]
-  expect review.failing().map(entry => entry.faults) == [[:too_close(:spectators, "lawn", 10)]]
+  expect review.failing().map(entry => entry.faults)
+    == [[:too_close(:spectators, "lawn", 10, none)]]
 
   review.correct(Map.of_pairs([("B", north_by(0)), ("C", north_by(400))]))
   expect review.all_pass()

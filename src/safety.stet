@@ -1,11 +1,14 @@
 // Decides whether a rack passes.
+import ./calibers { Caliber }
 import ./fallout { Circle, Setup }
 import ./geometry { Feet, Point, Segment }
 import ./site { Feature, Kind, Separation, Site }
+import ./winds { Wind }
 
 part proofs/safety
 
-pub type Fault = too_steep | too_close(kind: Kind, name: Text, shortfall: Feet)
+// `wind` is none if the shortfall is at its worst in calm air.
+pub type Fault = too_steep | too_close(kind: Kind, name: Text, shortfall: Feet, wind: Wind?)
 
 // Whether the circle's edge is at least `separation` from every part of the feature, and the
 // circle isn't inside it.
@@ -14,11 +17,19 @@ pub spec fn keeps_clear(circle: Circle, feature: Feature, separation: Feet) -> B
     and not feature.is_area_around(circle.center)
 }
 
+// Whether the rack's circle keeps clear of the feature in calm air, and in each of the site's
+// winds.
+pub spec fn always_keeps_clear(setup: Setup, feature: Feature, site: Site) -> Bool {
+  circle = fallout.circle(setup)
+  keeps_clear(circle, feature, site.separation) and every wind in site.winds {
+    clearance_in(wind, circle, setup.caliber, feature) >= site.separation
+  }
+}
+
 // What it means for a rack to pass.
 pub spec fn is_safe(setup: Setup, site: Site) -> Bool {
-  setup.angle <= setup.caliber.max_angle and every feature in site.features {
-    keeps_clear(fallout.circle(setup), feature, site.separation)
-  }
+  setup.angle <= setup.caliber.max_angle
+    and every feature in site.features { always_keeps_clear(setup, feature, site) }
 }
 
 // Whether `gap` is the distance from the circle's center to the feature, rounded down to 0.01 ft,
@@ -30,13 +41,35 @@ pub spec fn is_clearance(circle: Circle, feature: Feature, gap: Int) -> Bool {
     and feature.comes_within(distance + 1, circle.center)
 }
 
+// Whether `gap` is the least clearance among calm and the winds, and `blamed` gives it. Ties go to
+// calm, and then to the earlier wind.
+pub spec fn is_worst(
+  circle: Circle,
+  caliber: Caliber,
+  feature: Feature,
+  all: [Wind],
+  gap: Int,
+  blamed: Wind?,
+) -> Bool {
+  gaps = all.map(wind => clearance_in(wind, circle, caliber, feature).units)
+  gaps.all(other => other >= gap)
+    and if blamed is some(wind) {
+      gap < clearance(circle, feature).units and any i in 0..all.size {
+        all[i] == wind and gaps[i] == gap and every j in 0..i { gaps[j] > gap }
+      }
+    } else {
+      is_clearance(circle, feature, gap)
+    }
+}
+
 // Whether the fault names the feature, and says how far the circle is from keeping clear of it.
-pub spec fn is_shortfall(fault: Fault, circle: Circle, feature: Feature, separation: Feet) -> Bool {
-  fault is :too_close(kind, name, shortfall)
-    and kind == feature.kind
+pub spec fn is_shortfall(fault: Fault, setup: Setup, feature: Feature, site: Site) -> Bool {
+  :too_close(kind, name, shortfall, wind) = fault else return false
+  gap = site.separation.units - shortfall.units
+  kind == feature.kind
     and name == feature.name
     and shortfall > 0
-    and is_clearance(circle, feature, separation.units - shortfall.units)
+    and is_worst(fallout.circle(setup), setup.caliber, feature, site.winds, gap, wind)
 }
 
 // The gap from the circle's edge to the feature, which is negative if they overlap. A circle that's
@@ -54,21 +87,41 @@ pub fn clearance(circle: Circle, feature: Feature) -> Feet {
   if feature.encloses(circle.center) { -distance - circle.radius } else { distance - circle.radius }
 }
 
+// The least gap anywhere that the wind may carry the circle. If the center starts inside an area,
+// its calm clearance is always as bad as this or worse.
+pub fn clearance_in(wind: Wind, circle: Circle, caliber: Caliber, feature: Feature) -> Feet {
+  feature.distance_from(wind.course(circle.center, caliber)) - circle.radius
+}
+
+// `wind` is none for calm air.
+pub data Worst { clearance: Feet, wind: Wind? }
+
+pub fn worst_case(circle: Circle, caliber: Caliber, feature: Feature, all: [Wind]) -> Worst {
+  claim is_worst(circle, caliber, feature, all, result.clearance.units, result.wind)
+
+  var worst = Worst { clearance: clearance(circle, feature), wind: none }
+  for wind in all {
+    gap = clearance_in(wind, circle, caliber, feature)
+    if gap < worst.clearance { worst = Worst { clearance: gap, wind } }
+  }
+
+  worst
+}
+
 // Every reason that the rack fails.
 pub fn faults(setup: Setup, site: Site) -> List<Fault> {
   claim result.is_empty() == is_safe(setup, site)
   claim result.has(:too_steep) == (setup.angle > setup.caliber.max_angle)
 
   // Each feature that's too close has its shortfall, and there are no others.
-  spec landing = fallout.circle(setup)
   claim every feature in site.features {
-    keeps_clear(landing, feature, site.separation)
-      or any fault in result { is_shortfall(fault, landing, feature, site.separation) }
+    always_keeps_clear(setup, feature, site)
+      or any fault in result { is_shortfall(fault, setup, feature, site) }
   }
 
   claim every fault in result {
     fault is :too_steep
-      or any feature in site.features { is_shortfall(fault, landing, feature, site.separation) }
+      or any feature in site.features { is_shortfall(fault, setup, feature, site) }
   }
 
   var found = List<Fault>()
@@ -76,9 +129,10 @@ pub fn faults(setup: Setup, site: Site) -> List<Fault> {
 
   circle = fallout.circle(setup)
   for feature in site.features {
-    shortfall = site.separation - clearance(circle, feature)
+    worst = worst_case(circle, setup.caliber, feature, site.winds)
+    shortfall = site.separation - worst.clearance
     if shortfall > 0 {
-      found.push(:too_close(feature.kind, feature.name, shortfall))
+      found.push(:too_close(feature.kind, feature.name, shortfall, worst.wind))
     }
   }
 

@@ -1,6 +1,7 @@
-// What fallout has to stay away from.
+// What fallout has to stay away from, and the winds that may carry it there.
 import ./fallout { PlanCoordinate }
 import ./geometry { Distance, Feet, Point, Segment, is_inside, is_near }
+import ./winds { Course, Wind }
 
 pub table Kind | noun: Str        | min_points: Int | is_area: Bool {
   spectators   | "spectator line" | 2               | false
@@ -28,7 +29,7 @@ fn is_on_plan(point: Point) -> Bool {
 // With no separation at all, a rack could stand on a spectator line.
 pub type Separation = Feet where 0.01 <= it <= 10_000_000
 
-pub data Site { separation: Separation, features: List<Feature> }
+pub data Site { separation: Separation, features: List<Feature>, winds: List<Wind> = [] }
 
 // Claims don't use the table's column for this, so that they'd show a slip in it.
 pub spec fn Feature.has_outline(self) -> Bool { @kind is :building | :crowd }
@@ -51,8 +52,24 @@ pub spec fn Feature.is_in_the_way(self, path: Segment) -> Bool {
 pub fn Feature.distance(self, point: Point) -> Distance {
   claim every limit: Int { @comes_within(limit, point) == (result.units < limit) }
 
-  edges = if @kind.is_area { geometry.outline(@points) } else { geometry.path(@points) }
-  edges.map(edge => edge.distance(point)).min() else panic("a feature has an edge")
+  @edges().map(edge => edge.distance(point)).min() else panic("a feature has an edge")
+}
+
+// The least distance from anywhere on the course, rounded down.
+pub fn Feature.distance_from(self, course: Course) -> Distance {
+  var least = @distance(course.start)
+  for edge in @edges() {
+    // Most edges are too far away for the wind to make them the nearest.
+    if edge.distance(course.start) - course.length < least {
+      least = min(least, course.distance(edge))
+    }
+  }
+
+  least
+}
+
+fn Feature.edges(self) -> List<Segment> {
+  if @kind.is_area { geometry.outline(@points) } else { geometry.path(@points) }
 }
 
 pub spec fn Feature.is_area_around(self, point: Point) -> Bool {

@@ -150,6 +150,10 @@ fn position_word(x: PlanCoordinate, y: PlanCoordinate) -> Text {
   "{number(x)},{number(y)}"
 }
 
+pub fn direction_word(from: Bearing?) -> Text {
+  if from is some(bearing) { number(bearing) } else { "any" }
+}
+
 fn line_of(words: [Text]) -> Text {
   proved require words.size > 0 and every word in words { is_word(word) }
   claim every statement: Statement {
