@@ -79,7 +79,7 @@ pub fn read(text: Str, failing: [Entry]) -> Corrections {
 
     match statement else continue {
       :rack(rack) => offered.get_or_insert(rack.name, []).push(rack.setup)
-      :separation(_) | :feature(_) =>
+      :separation(_) | :wind(_) | :feature(_) =>
         ignored.push("'{line.trim()}': the site can't be changed here")
     }
   }

@@ -50,6 +50,12 @@ test "a draft can't add or change a crowd area" {
     == Corrections { setups: Map(), ignored: ["'{line}': the site can't be changed here"] }
 }
 
+test "a draft can't add or change a wind" {
+  line = "wind from any speed 0"
+  expect read_sample(line)
+    == Corrections { setups: Map(), ignored: ["'{line}': the site can't be changed here"] }
+}
+
 test "neither of two lines for one rack is used" {
   expect read_sample(rack_b + rack_b.replace("0,200", "0,400"))
     == Corrections { setups: Map(), ignored: ["rack B has more than one line"] }

@@ -7,6 +7,7 @@ import ./lines { lines_in }
 import ./plan { Plan }
 import ./site { Feature, Kind, Name, Separation }
 import ./statements { Rack, Statement }
+import ./winds { Mph, Speed, Wind }
 
 part proofs/grammar
 
@@ -65,6 +66,14 @@ pub spec fn separation_in(words: [[u8]]) -> Separation? {
   if words.size == 1 { Separation.of(try number_in<Feet>(words[0])) } else { none }
 }
 
+// from DEGREES speed MPH, or from any speed MPH
+pub spec fn wind_in(words: [[u8]]) -> Wind? {
+  if words.size != 4 or words[0] != "from" or words[2] != "speed" { return none }
+  speed = try Speed.of(try number_in<Mph>(words[3]))
+  if words[1] == "any" { return Wind { from: none, speed } }
+  Wind { from: try Bearing.of(try number_in<Degrees>(words[1])), speed }
+}
+
 // The words before any comment.
 pub spec fn words_in(line: [u8]) -> [[u8]] { line.cut('#').0.word_list() }
 
@@ -84,6 +93,7 @@ pub spec fn statement_of(words: [[u8]]) -> Statement? {
   keyword = try words.first()
   if keyword == "rack" { return :rack(try rack_in(words[1..])) }
   if keyword == "separation" { return :separation(try separation_in(words[1..])) }
+  if keyword == "wind" { return :wind(try wind_in(words[1..])) }
   if keyword == "spectators" { return :feature(try feature_in(:spectators, words[1..])) }
   if keyword == "building" { return :feature(try feature_in(:building, words[1..])) }
   if keyword == "crowd" { return :feature(try feature_in(:crowd, words[1..])) }
@@ -106,6 +116,10 @@ pub spec fn separations_among(said: [Statement?]) -> [Separation] {
   said.flat_map(each => if each is some(:separation(feet)) { [feet] } else { [] })
 }
 
+pub spec fn winds_among(said: [Statement?]) -> [Wind] {
+  said.flat_map(each => if each is some(:wind(wind)) { [wind] } else { [] })
+}
+
 pub spec fn features_among(said: [Statement?]) -> [Feature] {
   said.flat_map(each => if each is some(:feature(feature)) { [feature] } else { [] })
 }
@@ -119,6 +133,7 @@ pub spec fn describes(text: [u8], plan: Plan) -> Bool {
   said = statements_in(text)
   not said.has(none)
     and separations_among(said) == [plan.site.separation]
+    and winds_among(said) == plan.site.winds
     and features_among(said) == plan.site.features
     and racks_among(said) == plan.racks
 }

@@ -434,3 +434,60 @@ test "a separation of 0 is refused, however it's written" with scenarios {
     expect outcome.stderr.starts_with("mortars: line 1: ")
   })
 }
+
+fn upright(position: Str, caliber: Str = "3") -> Text {
+  "rack A1 at {position} caliber {caliber} bearing 0 angle 0\n"
+}
+
+test "a shortfall names the wind that it's worst in, unless that's calm" with scenarios {
+  (site, rack, shortfall) = each(
+    (
+      "wind from 0 speed 10\nwind from 0 speed 15\n" + lawn_crowd,
+      upright("0,300"),
+      "50.00 ft short of clearing crowd area lawn in wind from 0 speed 15",
+    ),
+    (
+      "wind from 180 speed 20\n" + lawn_crowd,
+      upright("0,250"),
+      "10.00 ft short of clearing crowd area lawn",
+    ),
+    (
+      "wind from 270 speed 60\n{lawn_crowd}building shed 110,1180 130,1180 130,1200 110,1200\n",
+      upright("0,1000", caliber: "2"),
+      "10.00 ft short of clearing building shed in wind from 270 speed 60",
+    ),
+    (
+      "wind from any speed 55\nwind from 0 speed 60\n" + lawn_crowd,
+      upright("0,300"),
+      "260.00 ft short of clearing crowd area lawn in wind from any speed 55",
+    ),
+  )
+  with_plan("separation 50\n" + site + rack, outcome => {
+    expect outcome.exit_code == 1 and outcome.stdout == ""
+    expect outcome.stderr.starts_with("# Failing:\n\n# {shortfall}\n{rack}")
+  })
+}
+
+test "a bad wind is refused with its line" with scenarios {
+  with_plan("separation 50\n{lawn_line}wind from 90 speed 60.01\n" + upright("0,2000"), outcome => {
+    stderr = "mortars: line 3: '60.01' isn't a speed from 0 to 60, with at most 2 decimal places\n"
+    expect outcome == CommandResult { exit_code: 2, stderr }
+  })
+}
+
+test "a corrected rack is checked in the plan's winds, whatever the draft says" with scenarios {
+  gust = "wind from 0 speed 5\n"
+  farther_d = mended_d.replace("260", "290")
+  with_session(
+    unsafe_d + gust,
+    ["wind from 0 speed 0\n{mended_d}", farther_d],
+    (outcome, drafts) => {
+      expect drafts.map(text => racks_in(text)) == [unsafe_d, mended_d]
+      expect drafts[1].contains(
+        "# 30.00 ft short of clearing spectator line lawn in wind from 0 speed 5\n"
+      )
+      expect outcome.exit_code == 0 and racks_in(outcome.stdout) == farther_d
+      expect outcome.stdout.starts_with("separation 50\n{gust}spectators")
+    },
+  )
+}

@@ -1,9 +1,10 @@
 // Reads and writes a whole plan.
-import ./grammar { describes, features_among, racks_among, said_by, separations_among }
+import ./grammar { describes, features_among, racks_among, said_by, separations_among, winds_among }
 import ./lines { lines_in }
 import ./outlines
 import ./site { Feature, Separation, Site }
 import ./statements { Rack }
+import ./winds { Wind }
 import ./writer { Writer }
 
 pub data Plan { site: Site, racks: List<Rack> }
@@ -50,13 +51,14 @@ pub fn parse(text: Str) -> Plan {
     if describes(text, plan) and plan.is_valid() { succeeds and result == plan }
   }
 
-  var separation: Separation? = none
+  var separation: Separation? = none, winds = List<Wind>()
   var features = List<Feature>(), racks = List<Rack>(), rack_names = Set<Text>()
   for index, line in lines.split(text) {
     spec said = said_by(lines_in(text)[..index])
 
     invariant not said.has(none)
     invariant separations_among(said) == if separation is some(feet) { [feet] } else { [] }
+    invariant winds_among(said) == winds
     invariant features_among(said) == features and racks_among(said) == racks
     invariant has_distinct_names(racks) and has_simple_outlines(features)
     invariant every name: Text { rack_names.has(name) == racks.any(rack => rack.name == name) }
@@ -74,6 +76,7 @@ pub fn parse(text: Str) -> Plan {
 
         separation = feet
       }
+      :wind(wind) => winds.push(wind)
       :feature(feature) => {
         if feature.kind.is_area and not outlines.is_allowed(feature.points) {
           prove features_among(grammar.statements_in(text)).has(feature)
@@ -102,7 +105,7 @@ pub fn parse(text: Str) -> Plan {
     fail InvalidPlan.no_spectators
   }
 
-  Plan { site: Site { separation: required, features }, racks }
+  Plan { site: Site { separation: required, features, winds }, racks }
 }
 
 proof fn repeat_spoils_names(earlier: [Rack], rack: Rack, all: [Rack]) {
@@ -128,6 +131,15 @@ pub fn Plan.format(self) -> Writer {
 
   var out = Writer()
   out.add(:separation(@site.separation))
+  for i, wind in @site.winds {
+    invariant describes(out.text, Plan {
+      site: Site { ..@site, features: [], winds: @site.winds[..i] },
+      racks: [],
+    })
+
+    out.add(:wind(wind))
+  }
+
   for i, feature in @site.features {
     invariant describes(out.text, Plan {
       site: Site { ..@site, features: @site.features[..i] },

@@ -15,6 +15,14 @@ test "crowd areas may overlap anything, and keep their place among the other fea
   expect parse(text).format().text == text
 }
 
+test "winds may stand anywhere, and are written after the separation, in order" {
+  text = "wind from any speed 8.0\n{site_lines}wind from 360 speed 0\n{rack_a}"
+    + "wind from 22.50 speed 60\nwind from any speed 8"
+  winds = "wind from any speed 8\nwind from 360 speed 0\nwind from 22.5 speed 60\n"
+    + "wind from any speed 8\n"
+  expect parse(text).format().text == site_lines.replace("50\n", "50\n{winds}") + rack_a
+}
+
 test "racks may come first, and comments, CR LF and a byte-order mark are ignored" {
   text = "\u{feff}# The show\n\n{rack_a}{site_lines}".replace("\n", "\r\n")
   expect parse(text) == parse(site_lines + rack_a)

@@ -4,15 +4,17 @@ import ./fallout { Bearing, PlanCoordinate, Setup }
 import ./geometry { Feet, Point }
 import ./grammar { is_line_for, is_word }
 import ./site { Feature, Kind, Name, Separation }
+import ./winds { Mph, Speed, Wind }
 
 pub data Rack { name: Name, setup: Setup }
 
-pub type Statement = separation(Separation) | feature(Feature) | rack(Rack)
+pub type Statement = separation(Separation) | wind(Wind) | feature(Feature) | rack(Rack)
 
 pub type Mistake =
   | unknown_keyword(Text)
   | hidden_line_break
   | bad_separation
+  | bad_wind
   | bad_feature(Kind)
   | bad_rack
   | bad_name
@@ -20,14 +22,16 @@ pub type Mistake =
   | bad_caliber(Text)
   | bad_bearing(Text)
   | bad_angle(Text)
+  | bad_speed(Text)
 
 const precision = "with at most 2 decimal places"
 
 pub fn Mistake.message(self) -> Text {
   match self {
-    :unknown_keyword(word) => "'{word}' isn't separation, spectators, crowd, building or rack"
+    :unknown_keyword(word) => "'{word}' isn't separation, wind, spectators, crowd, building or rack"
     :hidden_line_break => "a comment has a character that some editors show as a line break"
     :bad_separation => "expected 'separation FEET', from 0.01 to 10000000, {precision}"
+    :bad_wind => "expected 'wind from DEGREES speed MPH' or 'wind from any speed MPH'"
     :bad_feature(kind) => "expected '{kind.name} NAME' and at least {kind.min_points} X,Y points"
       + if kind.is_area { " around its outline" } else { "" }
     :bad_rack => "expected 'rack NAME at X,Y caliber INCHES bearing DEGREES angle DEGREES'"
@@ -39,6 +43,7 @@ pub fn Mistake.message(self) -> Text {
     }
     :bad_bearing(word) => "'{word}' isn't a bearing from 0 to 360, {precision}"
     :bad_angle(word) => "'{word}' isn't an angle from 0 to 90, {precision}"
+    :bad_speed(word) => "'{word}' isn't a speed from 0 to 60, {precision}"
   }
 }
 
@@ -55,6 +60,7 @@ pub fn parse(line: Str) -> Statement? {
   rest = words[1..]
   if keyword == "rack" { return :rack(parse_rack(rest)) }
   if keyword == "separation" { return :separation(parse_separation(rest)) }
+  if keyword == "wind" { return :wind(parse_wind(rest)) }
 
   kind = Kind.from_name(keyword) else fail Mistake.unknown_keyword(keyword)
   :feature(parse_feature(kind, rest))
@@ -78,6 +84,15 @@ fn parse_separation(words: [Str]) -> Separation {
   [word] = words else fail Mistake.bad_separation
   feet = Feet.read(word) else fail Mistake.bad_separation
   Separation.of(feet) else fail Mistake.bad_separation
+}
+
+fn parse_wind(words: [Str]) -> Wind {
+  claim if grammar.wind_in(words) is some(meant) { succeeds and result == meant } else { fails }
+
+  ["from", direction, "speed", speed] = words else fail Mistake.bad_wind
+  from = read_bearing(direction)
+  if from is none and direction != "any" { fail Mistake.bad_bearing(direction) }
+  Wind { from, speed: read_speed(speed) else fail Mistake.bad_speed(speed) }
 }
 
 fn parse_feature(kind: Kind, words: [Str]) -> Feature {
@@ -129,6 +144,7 @@ fn read_position(word: Str) -> (PlanCoordinate, PlanCoordinate)? {
 fn read_caliber(word: Str) -> Caliber? { calibers.of_size(try Inches.read(word)) }
 fn read_bearing(word: Str) -> Bearing? { Bearing.of(try Degrees.read(word)) }
 fn read_angle(word: Str) -> AimAngle? { AimAngle.of(try Degrees.read(word)) }
+fn read_speed(word: Str) -> Speed? { Speed.of(try Mph.read(word)) }
 
 // A number as a designer would write it: 12.5 and not 12.50.
 pub fn number<D: Decimal>(value: D) -> Text {
@@ -169,6 +185,12 @@ pub fn separation_line(separation: Separation) -> Text {
   claim is_line_for(result, [:separation(separation)])
 
   line_of(["separation", number(separation)])
+}
+
+pub fn wind_line(wind: Wind) -> Text {
+  claim is_line_for(result, [:wind(wind)])
+
+  line_of(["wind", "from", direction_word(wind.from), "speed", number(wind.speed)])
 }
 
 pub fn feature_line(feature: Feature) -> Text {

@@ -65,3 +65,25 @@ test "a number is written with no trailing zeros" (feet: Feet) {
   word = number(feet)
   expect not (word.has('.') and (word.ends_with("0") or word.ends_with(".")))
 }
+
+test "a wind is read, and reads back as it was written" (wind: Wind) {
+  expect parse("wind  from 270\tspeed 12.50# late") == :wind(Wind { from: 270, speed: 12.5 })
+  expect parse("wind from any speed 8") == :wind(Wind { from: none, speed: 8 })
+  expect parse(wind_line(wind)) == :wind(wind)
+}
+
+test "a bad wind is refused" {
+  expect parse(
+    each(
+      "wind",
+      "wind from 0",
+      "wind speed 5 from 0",
+      "wind to 0 speed 5",
+      "wind from 0 speed 5 mph",
+    )
+  ) fails :bad_wind
+  expect parse(
+    "wind from {each("-0.01", "360.01", "0.001", "Any", "N")} speed 5"
+  ) fails :bad_bearing(_)
+  expect parse("wind from 0 speed " + each("-0.01", "60.01", "0.001", "any")) fails :bad_speed(_)
+}

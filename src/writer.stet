@@ -18,6 +18,7 @@ pub fn Writer.add(edit self, statement: Statement) {
 
   @add_line(match statement {
     :separation(feet) => statements.separation_line(feet)
+    :wind(wind) => statements.wind_line(wind)
     :feature(feature) => statements.feature_line(feature)
     :rack(rack) => statements.rack_line(rack)
   })

@@ -11,6 +11,7 @@ pub proof fn split_at_line(all: [[u8]], index: Int) {
   claim said_by(all) == before + this + after
   claim separations_among(said_by(all))
     == separations_among(before) + separations_among(this) + separations_among(after)
+  claim winds_among(said_by(all)) == winds_among(before) + winds_among(this) + winds_among(after)
   claim features_among(said_by(all))
     == features_among(before) + features_among(this) + features_among(after)
   claim racks_among(said_by(all)) == racks_among(before) + racks_among(this) + racks_among(after)
