@@ -491,3 +491,59 @@ test "a corrected rack is checked in the plan's winds, whatever the draft says" 
     },
   )
 }
+
+test "the report gives each rack's worst wind and its wind limit" with scenarios {
+  hall = "building hall 900,500 1100,500 1100,900 900,900\n"
+  racks = """
+    rack A1 at 0,245 caliber 3 bearing 0 angle 10
+    rack B1 at 400,700 caliber 4 bearing 90 angle 2
+    rack C1 at 1500,700 caliber 2.5 bearing 0 angle 0
+    rack D1 at 0,3000 caliber 2 bearing 0 angle 0
+
+    """
+  report = """
+    # Every rack passes, with a clearance of at least 50 ft.
+    # rack  fallout center  radius  clearance  nearest          worst wind           wind limit  status
+    # A1       0.00,350.00  210.00      50.00  crowd area lawn  from 0 speed 15          15 mph  as planned
+    # B1     428.00,700.00  280.00      92.00  building hall    from 270 speed 12.5      17 mph  as planned
+    # C1    1500.00,700.00  175.00     225.00  building hall    calm                     35 mph  as planned
+    # D1      0.00,3000.00  140.00    2089.70  building hall    from 0 speed 15          60 mph  as planned
+    """
+  text = "separation 50\n{lawn_crowd}wind from 0 speed 15\n{hall}{racks}"
+    + "wind from 270 speed 12.50  # after dark\n"
+  layout =
+    "separation 50\nwind from 0 speed 15\nwind from 270 speed 12.5\n{lawn_crowd}{hall}{racks}"
+  with_plan(text, outcome => {
+    expect outcome == CommandResult { stdout: "{layout}\n{report}\n" }
+  })
+}
+
+test "a wind that blows away, or not at all, changes no figure but adds the columns"
+    with scenarios {
+  wind = each("wind from 200 speed 17", "wind from any speed 0", "wind from 10 speed 0")
+  layout = "separation 50\n{wind}\nspectators rope -600,0 600,0\n" + upright("0,260")
+  report = """
+    # Every rack passes, with a clearance of at least 50 ft.
+    # No crowd area is given, so a rack behind a spectator line isn't noticed.
+    # rack  fallout center  radius  clearance  nearest              worst wind  wind limit  status
+    # A1       0.00,260.00  210.00      50.00  spectator line rope  calm             0 mph  as planned
+    """
+  with_plan(layout, outcome => {
+    expect outcome == CommandResult { stdout: "{layout}\n{report}\n" }
+  })
+}
+
+test "of two winds that are as bad, the report names the earlier" with scenarios {
+  layout = "separation 50\nwind from any speed 10\nwind from 360 speed 10\n{lawn_crowd}"
+    + upright("0,320")
+    + "rack A2 at 900,400 caliber 5 bearing 0 angle 0\n"
+  report = """
+    # Every rack passes, with a clearance of at least 50 ft.
+    # rack  fallout center  radius  clearance  nearest          worst wind         wind limit  status
+    # A1       0.00,320.00  210.00      50.00  crowd area lawn  from any speed 10      10 mph  as planned
+    # A2     900.00,400.00  350.00      50.00  crowd area lawn  from any speed 10      10 mph  as planned
+    """
+  with_plan(layout, outcome => {
+    expect outcome == CommandResult { stdout: "{layout}\n{report}\n" }
+  })
+}

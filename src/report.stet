@@ -69,9 +69,14 @@ pub fn final(review: Review) -> Text {
   proved require every entry in review.entries { is_safe(entry.rack.setup, review.site) }
   claim grammar.describes(result, review.layout())
 
-  var rows: List<List<Text>> = [
-    ["rack", "fallout center", "radius", "clearance", "nearest", "status"],
-  ]
+  var headings: List<Text> = ["rack", "fallout center", "radius", "clearance", "nearest"]
+  var alignments: List<unicode.Align> = [:left, :right, :right, :right, :left]
+  if not review.site.winds.is_empty() {
+    headings += ["worst wind", "wind limit"]
+    alignments += [:left, :right]
+  }
+
+  var rows: List<List<Text>> = [headings + ["status"]]
   for entry in review.entries { rows.push(row(entry, review.site)) }
 
   var out = review.layout().format()
@@ -83,9 +88,7 @@ pub fn final(review: Review) -> Text {
     out.add_comment("No crowd area is given, so a rack behind a spectator line isn't noticed.")
   }
 
-  for line in unicode.format_table(rows, [:left, :right, :right, :right]).lines() {
-    out.add_comment(line)
-  }
+  for line in unicode.format_table(rows, alignments).lines() { out.add_comment(line) }
 
   out.text
 }
@@ -97,15 +100,27 @@ pub proof fn final_reads_back(review: Review, layout: Plan, text: Text) {
 }
 
 fn row(entry: Entry, site: Site) -> List<Text> {
-  circle = fallout.circle(entry.rack.setup)
-  nearest = site.features.min_by(feature => safety.clearance(circle, feature))
+  proved require is_safe(entry.rack.setup, site)
+
+  setup = entry.rack.setup
+  circle = fallout.circle(setup)
+  cases =
+    site.features.map(feature => safety.worst_case(circle, setup.caliber, feature, site.winds))
+  index = cases.find_min_by(worst => worst.clearance)
     else panic("a plan has a spectator line or a crowd area")
-  [
+  nearest = site.features[index]
+  var cells: List<Text> = [
     entry.rack.name,
     "{circle.center.x},{circle.center.y}",
     "{circle.radius}",
-    "{safety.clearance(circle, nearest)}",
+    "{cases[index].clearance}",
     "{nearest.kind.noun} {nearest.name}",
-    if entry.was_corrected { "corrected" } else { "as planned" },
   ]
+  if not site.winds.is_empty() {
+    cells.push(if cases[index].wind is some(wind) { describe_wind(wind) } else { "calm" })
+    cells.push("{safety.wind_limit(setup, site)} mph")
+  }
+
+  cells.push(if entry.was_corrected { "corrected" } else { "as planned" })
+  cells
 }

@@ -36,3 +36,16 @@ test "every shortfall is printed, or else the least clearance" (
       == "# Failing:\n\n{shortfalls}rack A at 0,0 caliber 3 bearing 0 angle 10\n"
   }
 }
+
+test "a tie for nearest goes to the earliest in the plan, with its own worst wind" {
+  north = "spectators north -9,360 9,360\n"
+  south = "spectators south -9,-300 9,-300\n"
+  (features, cells) = each(
+    (north + south, "spectator line north from 180 speed 10"),
+    (south + north, "spectator line south calm"),
+  )
+  text =
+    "separation 50\nwind from 180 speed 10\n{features}rack A at 0,0 caliber 3 bearing 0 angle 0"
+  last_row = final(Review(plan.parse(text))).lines().last() else panic("there's a row")
+  expect last_row.words().list().join(" ") == "# A 0.00,0.00 210.00 90.00 {cells} 6 mph as planned"
+}

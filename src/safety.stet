@@ -3,7 +3,7 @@ import ./calibers { Caliber }
 import ./fallout { Circle, Setup }
 import ./geometry { Feet, Point, Segment }
 import ./site { Feature, Kind, Separation, Site }
-import ./winds { Wind }
+import ./winds { Mph, Speed, Wind, top_speed }
 
 part proofs/safety
 
@@ -137,6 +137,34 @@ pub fn faults(setup: Setup, site: Site) -> List<Fault> {
   }
 
   found
+}
+
+// The site as it would be if its only wind were from any direction.
+pub spec fn in_any_wind(site: Site, speed: Speed) -> Site {
+  Site { ..site, winds: [Wind { from: none, speed }] }
+}
+
+// The highest whole speed, in mph, at which the rack would pass in a wind from any direction.
+pub fn wind_limit(setup: Setup, site: Site) -> Int {
+  proved require is_safe(setup, site)
+  claim 0 <= result <= top_speed
+  claim every speed: Speed {
+    if speed.units <= 100 * result { is_safe(setup, in_any_wind(site, speed)) }
+  }
+
+  claim every speed: Speed {
+    if speed.units >= 100 * (result + 1) { not is_safe(setup, in_any_wind(site, speed)) }
+  }
+
+  circle = fallout.circle(setup)
+  per_mph = winds.drift(setup.caliber, 1)
+  var limit = top_speed
+  for feature in site.features {
+    spare = clearance(circle, feature) - site.separation
+    limit = min(limit, spare.units / per_mph.units)
+  }
+
+  limit
 }
 
 // The harm that must never happen: none of a passing rack's fallout lands near the spectators, or

@@ -182,3 +182,33 @@ test "in each wind, at every speed up to its own, a passing rack's fallout stays
     }
   }
 }
+
+test "the wind limit is the last whole speed that passes, and 60 at most" {
+  (y, limit) = each<(PlanCoordinate, Int)>(
+    (260, 0),
+    (265.99, 0),
+    (266, 1),
+    (350, 15),
+    (619.99, 59),
+    (620, 60),
+    (9000, 60),
+  )
+  expect wind_limit(rack(0, y), crowd_in([wind(180, 60)])) == limit
+}
+
+test "a rack passes in a wind at its limit from any bearing, and fails in 1 mph more" (
+  position: (Hundreds, Hundreds),
+  caliber: Caliber,
+  bearing: Bearing,
+  angle: Allowed,
+  from: Bearing?,
+) {
+  setup = Setup { ..rack(Feet(100 * position.0), Feet(100 * position.1), bearing, angle), caliber }
+  if not faults(setup, crowd_in([])).is_empty() { return }
+
+  limit = Mph(wind_limit(setup, crowd_in([])))
+  expect faults(setup, crowd_in([wind(from, limit)])) == []
+  if limit < 60 {
+    expect faults(setup, crowd_in([wind(none, limit + 1)])) != []
+  }
+}
