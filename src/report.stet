@@ -104,20 +104,17 @@ fn row(entry: Entry, site: Site) -> List<Text> {
 
   setup = entry.rack.setup
   circle = fallout.circle(setup)
-  cases =
-    site.features.map(feature => safety.worst_case(circle, setup.caliber, feature, site.winds))
-  index = cases.find_min_by(worst => worst.clearance)
-    else panic("a plan has a spectator line or a crowd area")
+  (index, worst) = safety.nearest(circle, setup.caliber, site)
   nearest = site.features[index]
   var cells: List<Text> = [
     entry.rack.name,
     "{circle.center.x},{circle.center.y}",
     "{circle.radius}",
-    "{cases[index].clearance}",
+    "{worst.clearance}",
     "{nearest.kind.noun} {nearest.name}",
   ]
   if not site.winds.is_empty() {
-    cells.push(if cases[index].wind is some(wind) { describe_wind(wind) } else { "calm" })
+    cells.push(if worst.wind is some(wind) { describe_wind(wind) } else { "calm" })
     cells.push("{safety.wind_limit(setup, site)} mph")
   }
 

@@ -96,10 +96,17 @@ pub fn clearance_in(wind: Wind, circle: Circle, caliber: Caliber, feature: Featu
 // `wind` is none for calm air.
 pub data Worst { clearance: Feet, wind: Wind? }
 
-pub fn worst_case(circle: Circle, caliber: Caliber, feature: Feature, all: [Wind]) -> Worst {
+fn worst_case(
+  circle: Circle,
+  caliber: Caliber,
+  feature: Feature,
+  calm: Feet,
+  all: [Wind],
+) -> Worst {
+  proved require calm == clearance(circle, feature)
   claim is_worst(circle, caliber, feature, all, result.clearance.units, result.wind)
 
-  var worst = Worst { clearance: clearance(circle, feature), wind: none }
+  var worst = Worst { clearance: calm, wind: none }
   for wind in all {
     gap = clearance_in(wind, circle, caliber, feature)
     if gap < worst.clearance { worst = Worst { clearance: gap, wind } }
@@ -128,8 +135,13 @@ pub fn faults(setup: Setup, site: Site) -> List<Fault> {
   if setup.angle > setup.caliber.max_angle { found.push(:too_steep) }
 
   circle = fallout.circle(setup)
+  reach = winds.longest_drift(setup.caliber, site.winds)
   for feature in site.features {
-    worst = worst_case(circle, setup.caliber, feature, site.winds)
+    // Measuring in a wind is slow, and most features are too far away for any wind to matter.
+    calm = clearance(circle, feature)
+    if calm - reach >= site.separation { continue }
+
+    worst = worst_case(circle, setup.caliber, feature, calm, site.winds)
     shortfall = site.separation - worst.clearance
     if shortfall > 0 {
       found.push(:too_close(feature.kind, feature.name, shortfall, worst.wind))
@@ -137,6 +149,21 @@ pub fn faults(setup: Setup, site: Site) -> List<Fault> {
   }
 
   found
+}
+
+// The position among the site's features of the first with the least clearance, and its worst case.
+pub fn nearest(circle: Circle, caliber: Caliber, site: Site) -> (Int, Worst) {
+  calm = site.features.map(feature => clearance(circle, feature))
+  least = calm.min() else panic("a plan has a spectator line or a crowd area")
+  reach = winds.longest_drift(caliber, site.winds)
+  var cases = List<(Int, Worst)>()
+  for i, feature in site.features {
+    if calm[i] - reach <= least {
+      cases.push((i, worst_case(circle, caliber, feature, calm[i], site.winds)))
+    }
+  }
+
+  cases.min_by(((_, worst)) => worst.clearance) else panic("the nearest in calm air is among them")
 }
 
 // The site as it would be if its only wind were from any direction.

@@ -212,3 +212,26 @@ test "a rack passes in a wind at its limit from any bearing, and fails in 1 mph 
     expect faults(setup, crowd_in([wind(none, limit + 1)])) != []
   }
 }
+
+type Sheds = List<(Hundreds, Hundreds)> where 1 <= it.size <= 5
+
+test "skipping what's out of the winds' reach changes no shortfall, and not what's nearest" (
+  sheds: Sheds,
+  caliber: Caliber,
+  all: Winds,
+) {
+  features = sheds.map(((east, north)) => {
+    (x, y) = (Feet(100 * east), Feet(100 * north))
+    Feature { kind: :building, name: "it", points: [at(x, y), at(x + 90, y), at(x, y + 90)] }
+  })
+
+  site = Site { separation: 50, features, winds: all }
+  setup = Setup { ..rack(0, 0), caliber }
+  circle = fallout.circle(setup)
+  cases = features.map(shed => worst_case(circle, caliber, shed, clearance(circle, shed), all))
+  index = cases.find_min_by(worst => worst.clearance) else panic("there's a shed")
+  expect nearest(circle, caliber, site) == (index, cases[index])
+  expect faults(setup, site) == cases
+    .filter(worst => worst.clearance < 50)
+    .map(worst => Fault.too_close(:building, "it", 50 - worst.clearance, worst.wind))
+}

@@ -19,6 +19,11 @@ pub fn drift(caliber: Caliber, speed: Speed) -> Drift {
   Feet.units(2 * speed.units * caliber.inches.units / 10)
 }
 
+// None of these winds carries it farther than this.
+pub fn longest_drift(caliber: Caliber, all: [Wind]) -> Drift {
+  all.map(wind => drift(caliber, wind.speed)).max() else 0
+}
+
 // A wind may drop, so the center may be anywhere from `start` to `length` along the heading. With
 // no heading, it may go that far in any direction.
 pub data Course { start: Point, length: Drift, heading: Heading? }

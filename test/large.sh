@@ -29,6 +29,18 @@ test "$(cat shown)" = 5000
 sed 's/,100 caliber/,1500 caliber/' show > expected
 grep '^[^#]' final | diff expected -
 
+# The same in nine winds. Any rack that fails is moved to where it can stand them.
+for from in 0 45 90 135 180 225 270 315 any; do echo "wind from $from speed 60"; done >> show
+cat > editor <<'END'
+grep -c 'short of clearing spectator line lawn in wind' "$1" > blamed
+sed -E 's/,1000? caliber/,1500 caliber/' "$1" > edited
+cat edited > "$1"
+END
+EDITOR='sh editor' "$PROGRAM" show > final
+
+test "$(cat blamed)" -gt 0
+test "$(grep -c ' mph  ' final)" = 10000
+
 # A traced outline with 200,000 corners is accepted, and refused once two of them are swapped.
 traced() {
   awk -v swapped="$1" 'BEGIN {
