@@ -142,6 +142,9 @@ fn cross(origin: Point, a: Point, b: Point) -> Int {
 
 // The square of the distance from `point` to the nearest spot of the segment, rounded down.
 fn Segment.squared_distance(self, point: Point) -> Int {
+  claim never panics
+  claim 0 <= result <= 2 * 2_100_000_000 * 2_100_000_000
+
   along = dot(@from, @to, point)
   if along <= 0 { return dot(@from, point, point) }
 
@@ -149,11 +152,21 @@ fn Segment.squared_distance(self, point: Point) -> Int {
   if along >= squared_length { return dot(@to, point, point) }
 
   across = i128(cross(@from, @to, point))
+  proof projection_is_short(
+    Step { east: @from.y.units - @to.y.units, north: @to.x.units - @from.x.units },
+    step_between(@from, point),
+    across,
+  )
+  prove step_between(@from, point).squared() <= 2 * 2_100_000_000 * 2_100_000_000
+  prove Step { east: @from.y.units - @to.y.units, north: @to.x.units - @from.x.units }.squared()
+    == squared_length
+  prove across * across / squared_length <= step_between(@from, point).squared()
   Int(across * across / squared_length)
 }
 
 // The distance from `point` to the nearest spot of the segment, rounded down.
 pub fn Segment.distance(self, point: Point) -> Distance {
+  claim never panics
   claim every limit: Int { is_near(self, point, limit) == (result.units < limit) } by {
     near_means_short(self, point, limit)
   }

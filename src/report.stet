@@ -104,7 +104,7 @@ fn row(entry: Entry, site: Site) -> List<Text> {
 
   setup = entry.rack.setup
   circle = fallout.circle(setup)
-  (index, worst) = safety.nearest(circle, setup.caliber, site)
+  (index, worst) = safety.nearest(setup, site)
   nearest = site.features[index]
   var cells: List<Text> = [
     entry.rack.name,

@@ -2,6 +2,7 @@ import ./calibers { AimAngle, Caliber }
 import ./fallout { Bearing, PlanCoordinate }
 import ./geometry { Coordinate, Point }
 import ./plan
+import ./winds { Mph, Speed }
 
 fn at(x: Coordinate, y: Coordinate) -> Point { Point { x, y } }
 
@@ -117,7 +118,7 @@ test "a rack passes exactly when it and its fallout stay clear of where people s
       and is_clear_of_rectangle(circle.center, at(x, y), circle.radius + separation))
 }
 
-fn wind(from: Bearing?, speed: winds.Speed) -> Wind { Wind { from, speed } }
+fn wind(from: Bearing?, speed: Speed) -> Wind { Wind { from, speed } }
 
 // A crowd area that's south of the line from -600,0 to 600,0.
 fn crowd_in(all: List<Wind>) -> Site {
@@ -230,7 +231,7 @@ test "skipping what's out of the winds' reach changes no shortfall, and not what
   circle = fallout.circle(setup)
   cases = features.map(shed => worst_case(circle, caliber, shed, clearance(circle, shed), all))
   index = cases.find_min_by(worst => worst.clearance) else panic("there's a shed")
-  expect nearest(circle, caliber, site) == (index, cases[index])
+  expect nearest(setup, site) == (index, cases[index])
   expect faults(setup, site) == cases
     .filter(worst => worst.clearance < 50)
     .map(worst => Fault.too_close(:building, "it", 50 - worst.clearance, worst.wind))

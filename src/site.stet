@@ -55,10 +55,25 @@ pub fn Feature.distance(self, point: Point) -> Distance {
   @edges().map(edge => edge.distance(point)).min() else panic("a feature has an edge")
 }
 
+// Whether any part of it is less than `limit` hundredths of a foot from the course, as that's
+// measured. `Course.distance` claims how its measure relates to the true distance.
+pub spec fn Feature.is_near_course(self, limit: Int, course: Course) -> Bool {
+  edge_count = if @has_outline() { @points.size } else { @points.size - 1 }
+  any i in 0..edge_count {
+    course.distance(geometry.wall_from(@points, i)).units < limit
+  }
+}
+
 // The least distance from anywhere on the course, rounded down.
 pub fn Feature.distance_from(self, course: Course) -> Distance {
+  claim every limit: Int { @is_near_course(limit, course) == (result.units < limit) }
+
+  edges = @edges()
   var least = @distance(course.start)
-  for edge in @edges() {
+  for i, edge in edges {
+    invariant every j in 0..i { least <= course.distance(edges[j]) }
+    invariant any j in 0..edges.size { least >= course.distance(edges[j]) }
+
     // Most edges are too far away for the wind to make them the nearest.
     if edge.distance(course.start) - course.length < least {
       least = min(least, course.distance(edge))
@@ -68,7 +83,36 @@ pub fn Feature.distance_from(self, course: Course) -> Distance {
   least
 }
 
+// No wind is worse than one from any direction, which takes off exactly its drift.
+pub proof fn Feature.drift_bounds_distance(self, limit: Int, course: Course) {
+  require limit > 0
+
+  spec is_in_reach = @comes_within(limit + course.length.units, course.start)
+  claim if @is_near_course(limit, course) { is_in_reach }
+  claim if course.heading is none and is_in_reach { @is_near_course(limit, course) }
+
+  edge_count = if @has_outline() { @points.size } else { @points.size - 1 }
+  reach = limit + course.length.units
+  prove is_in_reach
+    == any i in 0..edge_count { is_near(geometry.wall_from(@points, i), course.start, reach) }
+
+  prove every i in 0..edge_count {
+    edge = geometry.wall_from(@points, i)
+    is_close = course.distance(edge).units < limit
+    if is_near(edge, course.start, reach) {
+      is_close or course.heading is not none
+    } else {
+      not is_close
+    }
+  } by {
+    winds.drift_bounds_distance(course, geometry.wall_from(@points, i), limit)
+  }
+}
+
 fn Feature.edges(self) -> List<Segment> {
+  claim result.size == if @has_outline() { @points.size } else { @points.size - 1 }
+  claim every i, edge in result { edge == geometry.wall_from(@points, i) }
+
   if @kind.is_area { geometry.outline(@points) } else { geometry.path(@points) }
 }
 

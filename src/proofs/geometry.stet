@@ -122,3 +122,24 @@ pub proof fn triangle_inequality(a: Step, a_limit: Int, b: Step, b_limit: Int) {
   prove a.squared() * b.squared() <= (a_limit * a_limit) * (b_limit * b_limit)
   squares_keep_order(along, a_limit * b_limit)
 }
+
+// The part of a step that lies along an axis is no longer than the step.
+pub proof fn projection_is_short(axis: Step, step: Step, product: Int) {
+  spec along = axis.east * step.east + axis.north * step.north
+
+  require axis.east != 0 or axis.north != 0, product.abs() <= along.abs()
+
+  claim axis.squared() > 0 and 0 <= product * product / axis.squared() <= step.squared()
+
+  across = axis.east * step.north - axis.north * step.east
+  prove along * along + across * across == axis.squared() * step.squared()
+  quotient_is_small(product, along, across, axis.squared(), step.squared())
+}
+
+proof fn quotient_is_small(product: Int, along: Int, across: Int, divisor: Int, limit: Int) {
+  require divisor > 0, product.abs() <= along.abs()
+  require along * along + across * across == divisor * limit
+  claim 0 <= product * product / divisor <= limit
+
+  prove product * product <= along * along
+}
