@@ -1,11 +1,11 @@
 // Decides whether a rack passes.
 import ./calibers { Caliber }
 import ./fallout { Circle, Setup }
-import ./geometry { Feet, Point, Segment }
+import ./geometry { Feet, Point, Segment, Step }
 import ./site { Feature, Kind, Separation, Site }
-import ./winds { Wind, top_speed }
+import ./winds { Course, Move, Wind, top_speed }
 
-part proofs/safety, proofs/blown
+part proofs/safety, proofs/limits, proofs/carried
 
 // `wind` is none if the shortfall is at its worst in calm air.
 pub type Fault = too_steep | too_close(kind: Kind, name: Text, shortfall: Feet, wind: Wind?)
@@ -305,4 +305,47 @@ pub proof fn never_fires_over(setup: Setup, site: Site, feature: Feature, circle
   claim not feature.is_area_around(setup.position()) and not feature.is_in_the_way(flight)
 
   whole_circle_is_clear(circle, feature, site.separation, setup.position())
+}
+
+// The step from the circle's center, once it has made the move, to `spot`, scaled by `move.whole`.
+pub spec fn step_from_moved(circle: Circle, move: Move, spot: Point) -> Step {
+  Step {
+    east: (spot.x.units - circle.center.x.units) * move.whole - move.east,
+    north: (spot.y.units - circle.center.y.units) * move.whole - move.north,
+  }
+}
+
+pub spec fn covers_after(circle: Circle, move: Move, spot: Point) -> Bool {
+  radius = circle.radius.units * move.whole
+  circle.radius >= 0 and step_from_moved(circle, move, spot).squared() <= radius * radius
+}
+
+// Nor does its fallout land there in any of the site's winds, however far that wind has dropped.
+pub proof fn fallout_is_carried_clear(
+  setup: Setup,
+  site: Site,
+  feature: Feature,
+  wind: Wind,
+  move: Move,
+  spot: Point,
+) {
+  spec circle = fallout.circle(setup)
+  spec course = wind.course(circle.center, setup.caliber)
+
+  require faults(setup, site).is_empty(), site.features.has(feature), site.winds.has(wind)
+  require course.allows(move), covers_after(circle, move, spot)
+
+  claim not feature.comes_within(site.separation.units, spot)
+  claim not feature.is_area_around(spot)
+
+  prove always_keeps_clear(setup, feature, site)
+  moved_circle_is_clear(circle, course, move, feature, site.separation, spot)
+}
+
+// Adding a wind, wherever it's put among the others, never makes a failing rack pass.
+pub proof fn winds_never_help(setup: Setup, site: Site, more: List<Wind>) {
+  require every wind in site.winds { more.has(wind) }
+  claim if not faults(setup, site).is_empty() {
+    not faults(setup, Site { ..site, winds: more }).is_empty()
+  }
 }

@@ -103,13 +103,37 @@ pub fn Wind.course(self, start: Point, caliber: Caliber) -> Course {
   Course { start, length: drift(caliber, @speed), heading: @from.map(from => downwind(from)) }
 }
 
+// At each speed up to the wind's own, its whole drift is on the course. For a wind from any
+// direction, that holds along every heading.
+pub proof fn every_speed_is_on_course(
+  wind: Wind,
+  caliber: Caliber,
+  start: Point,
+  speed: Speed,
+  heading: Heading,
+) {
+  spec course = wind.course(start, caliber)
+  spec feet = drift(caliber, speed).units
+
+  require speed <= wind.speed, (course.heading else heading) == heading
+
+  claim course.allows(Move {
+    east: heading.east * feet,
+    north: heading.north * feet,
+    length: whole_step * feet,
+    whole: whole_step,
+  })
+
+  fallout.scaled_heading(heading, feet, whole_step * feet)
+}
+
 fn downwind(from: Bearing) -> Heading {
   upwind = fallout.heading(from)
   Heading { east: -upwind.east, north: -upwind.north }
 }
 
 // How many trillionths each part of a heading may be from the true one.
-fn tolerance(heading: Heading) -> Int {
+pub fn tolerance(heading: Heading) -> Int {
   if heading.east == 0 or heading.north == 0 { 0 } else { 2 }
 }
 

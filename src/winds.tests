@@ -27,6 +27,18 @@ test "a wind blows from its bearing" {
   expect three_inch(at(0, 300), 45, 15).distance(fence) == 236.36
 }
 
+// The proofs start from this.
+test "every wind's heading is within its tolerance of the true one" {
+  for hundredths in 0..=36_000 {
+    heading = downwind(Degrees.units(hundredths))
+    radians = (F64(hundredths) / 100.0).to_radians()
+    allowed = F64(tolerance(heading)) + 0.001  // The floats have an error of their own.
+    expect (F64(heading.east) + radians.sin() * 1e12).abs() < allowed
+    expect (F64(heading.north) + radians.cos() * 1e12).abs() < allowed
+    expect (tolerance(heading) == 0) == (hundredths % 9000 == 0)
+  }
+}
+
 test "a wind from any direction takes its whole drift off the distance" {
   expect three_inch(at(900, 400), none, 15).distance(fence) == 410
 }

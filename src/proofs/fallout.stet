@@ -6,7 +6,7 @@ proof fn rounding_is_short(error: Step) {
   claim error.squared() <= fine_units * fine_units
 }
 
-proof fn scaled_heading(step: Heading, downrange: Int, limit: Int) {
+pub proof fn scaled_heading(step: Heading, downrange: Int, limit: Int) {
   require 0 <= downrange, downrange * whole_step <= limit
   claim Step { east: downrange * step.east, north: downrange * step.north }.squared()
     <= limit * limit

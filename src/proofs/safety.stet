@@ -1,7 +1,7 @@
 // Why a circle whose center keeps clear is clear all over.
 part of safety
 
-import ../geometry { Fraction, Step, is_near, is_near_at, meets, meets_at }
+import ../geometry { Fraction, is_near, is_near_at, meets, meets_at }
 
 // The step from `point` to a spot of the segment, scaled by `along.whole`.
 spec fn step_to(segment: Segment, along: Fraction, point: Point) -> Step {

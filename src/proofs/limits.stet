@@ -1,4 +1,4 @@
-// Why what's measured in a wind holds for all of the fallout, and for the wind limit.
+// Why a rack's calm clearance tells which winds it's sure to stand.
 part of safety
 
 proof fn out_of_reach(setup: Setup, feature: Feature, site: Site, reach: Feet) {
