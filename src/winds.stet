@@ -1,6 +1,6 @@
 // Where a wind may carry a circle's center, and how near that comes to a segment.
 import ./calibers { Caliber }
-import ./fallout { Bearing, Heading, whole_step }
+import ./fallout { Bearing, Heading, HeadingPart, whole_step }
 import ./geometry { Distance, Feet, Fraction, Point, Segment, Step }
 
 part proofs/winds
@@ -137,7 +137,10 @@ pub fn tolerance(heading: Heading) -> Int {
   if heading.east == 0 or heading.north == 0 { 0 } else { 2 }
 }
 
-type AxisPart = Int where -2_101_000_000 <= it <= 2_101_000_000
+// This reaches across the whole plan, and a dot product of two such axes still fits in an Int.
+const longest_part = 2_101_000_000
+
+type AxisPart = Int where -longest_part <= it <= longest_part
 
 // A direction to measure in. Its length doesn't matter.
 data Axis { east: AxisPart, north: AxisPart }
@@ -154,8 +157,28 @@ fn Axis.facing(self, other: Axis) -> Axis {
 
 // The same direction, made so long that rounding a product with it loses next to nothing.
 fn Axis.stretched(self) -> Axis {
-  scale = 2_101_000_000 / max(max(@east.abs(), @north.abs()), 1)
+  scale = longest_part / max(max(@east.abs(), @north.abs()), 1)
   Axis { east: @east * scale, north: @north * scale }
+}
+
+// The direction to the same place, after going `length` along the heading.
+fn Axis.after(self, heading: Heading, length: Drift) -> Axis {
+  proved require max(@east.abs(), @north.abs()) + length.units <= longest_part
+  claim never panics
+
+  scale = longest_part / max(max(@east.abs(), @north.abs()) + length.units, 1)
+  gone = length.units * scale
+  Axis {
+    east: @east * scale - part_of(gone, heading.east),
+    north: @north * scale - part_of(gone, heading.north),
+  }
+}
+
+fn part_of(length: Size, part: HeadingPart) -> Int {
+  claim never panics
+  claim result.abs() <= length
+
+  Int(i128(length) * part / whole_step)
 }
 
 fn Axis.dot(self, other: Axis) -> Int { @east * other.east + @north * other.north }
@@ -179,11 +202,6 @@ pub fn Course.distance(self, edge: Segment) -> Distance {
   in_any_direction = max(edge.distance(@start) - @length, 0)
   proof rest_is_clear(self, edge, in_any_direction.units)
   heading = @heading else return in_any_direction
-  end = Axis {
-    east: @length.units * heading.east / whole_step,
-    north: @length.units * heading.north / whole_step,
-  }
-
   to_first = axis_between(@start, edge.from)
   to_second = axis_between(@start, edge.to)
   axes = [
@@ -191,8 +209,8 @@ pub fn Course.distance(self, edge: Segment) -> Distance {
     Axis { east: heading.east / 500, north: heading.north / 500 }.turned(),
     to_first,
     to_second,
-    Axis { east: to_first.east - end.east, north: to_first.north - end.north },
-    Axis { east: to_second.east - end.east, north: to_second.north - end.north },
+    to_first.after(heading, @length),
+    to_second.after(heading, @length),
   ]
 
   var widest: Distance = in_any_direction

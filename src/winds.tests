@@ -57,7 +57,14 @@ test "a wind that blows ever so slightly toward the edge counts" {
   expect three_inch(at(600, 260), 270.01, 60).distance(fence) == 259.99
 }
 
-test "one that blows away from it or along it changes nothing, at any bearing" {
+test "a course that stops just short of a corner loses nothing to where its end is rounded" {
+  expect three_inch(at(-600.05, 0.97), 270.02, 0.01).distance(fence) == 0.96
+  expect Wind { from: 270.02, speed: 0.01 }.course(at(-600.06, 0.97), :two_and_a_half)
+      .distance(fence)
+    == 0.97
+}
+
+test "a wind that blows away from the edge or along it changes nothing, at any bearing" {
   start = at(each(0, -600, -600.01, -610, 599.99), 260)
   speed: Speed = each(0.01, 1, 17, 60)
   for hundredths in 9_000..=27_000 {
@@ -114,7 +121,7 @@ fn expect_same_as_search(
   found = Wind { from, speed }.course(start, caliber).distance(edge)
   feet = 2.0 * F64(speed) * F64(caliber.inches)
   lost = searched_distance(start, from, feet, edge) - F64(found)
-  expect -0.0000001 < lost < 0.02
+  expect -0.0000001 < lost < 0.010002
   expect found <= edge.distance(start)
 }
 
