@@ -158,9 +158,6 @@ fn Segment.squared_distance(self, point: Point) -> Int {
     across,
   )
   prove step_between(@from, point).squared() <= 2 * 2_100_000_000 * 2_100_000_000
-  prove Step { east: @from.y.units - @to.y.units, north: @to.x.units - @from.x.units }.squared()
-    == squared_length
-  prove across * across / squared_length <= step_between(@from, point).squared()
   Int(across * across / squared_length)
 }
 

@@ -191,7 +191,6 @@ pub fn faults(setup: Setup, site: Site) -> List<Fault> {
   circle = fallout.circle(setup)
   reach = winds.longest_drift(setup.caliber, site.winds)
   for i, feature in site.features {
-    invariant found.has(:too_steep) == (setup.angle > setup.caliber.max_angle)
     invariant found.is_empty()
       == (setup.angle <= setup.caliber.max_angle
         and every j in 0..i { always_keeps_clear(setup, site.features[j], site) })

@@ -93,8 +93,6 @@ pub proof fn Feature.drift_bounds_distance(self, limit: Int, course: Course) {
 
   edge_count = if @has_outline() { @points.size } else { @points.size - 1 }
   reach = limit + course.length.units
-  prove is_in_reach
-    == any i in 0..edge_count { is_near(geometry.wall_from(@points, i), course.start, reach) }
 
   prove every i in 0..edge_count {
     edge = geometry.wall_from(@points, i)

@@ -215,8 +215,6 @@ pub fn Course.distance(self, edge: Segment) -> Distance {
 
   var widest: Distance = in_any_direction
   for axis in axes {
-    invariant widest >= in_any_direction and not @comes_within(edge, widest.units)
-
     outward = axis.facing(to_first).stretched()
     proof gap_is_clear(self, heading, edge, outward)
     widest = max(widest, @gap(heading, edge, outward))

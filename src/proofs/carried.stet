@@ -13,7 +13,6 @@ proof fn scaled_step(step: Step, limit: Int, part: Int, whole: Int) {
   }
 
   prove times(step, part).squared() == step.squared() * (part * part)
-  prove part * part <= whole * whole
 }
 
 // The move that the wind makes if it drops to this fraction of its speed.
@@ -91,7 +90,6 @@ proof fn near_walk_is_near_course(
     winds.step_after(weaker, course.start, edge, same_spot.part),
     (circle.radius.units + gap) * weaker.whole,
   )
-  prove winds.is_near_after(weaker, course.start, edge, same_spot, circle.radius.units + gap)
 }
 
 proof fn two_steps_are_short(a: Step, a_limit: Int, b: Step, b_limit: Int, both: Step, limit: Int) {
@@ -122,6 +120,7 @@ proof fn edge_is_clear_after(
 
   prove every along: Fraction { not is_near_at(edge, along, spot, gap) } by {
     if is_near_at(edge, along, spot, gap) {
+      // The spot is the end of the walk.
       prove step_from_walk(circle, spot, along.whole, edge, along) == step_to(edge, along, spot)
       near_walk_is_near_course(circle, course, move, spot, along.whole, edge, along, gap)
     }
@@ -131,6 +130,7 @@ proof fn edge_is_clear_after(
     every out: Fraction { not meets_at(edge, along, walk, out) }
   } by {
     if meets_at(edge, along, walk, out) {
+      // Where they meet, the walk is no distance from the edge.
       prove step_from_walk(circle, spot, out.part, edge, along) == Step { east: 0, north: 0 }
       near_walk_is_near_course(circle, course, move, spot, out.part, edge, along, gap)
     }

@@ -132,7 +132,6 @@ pub proof fn projection_is_short(axis: Step, step: Step, product: Int) {
   claim axis.squared() > 0 and 0 <= product * product / axis.squared() <= step.squared()
 
   across = axis.east * step.north - axis.north * step.east
-  prove along * along + across * across == axis.squared() * step.squared()
   quotient_is_small(product, along, across, axis.squared(), step.squared())
 }
 
@@ -140,6 +139,4 @@ proof fn quotient_is_small(product: Int, along: Int, across: Int, divisor: Int, 
   require divisor > 0, product.abs() <= along.abs()
   require along * along + across * across == divisor * limit
   claim 0 <= product * product / divisor <= limit
-
-  prove product * product <= along * along
 }

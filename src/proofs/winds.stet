@@ -39,11 +39,8 @@ proof fn move_is_within_advance(course: Course, heading: Heading, move: Move, ax
   rate = axis.east * heading.east
     + axis.north * heading.north
     + tolerance(heading) * (axis.east.abs() + axis.north.abs())
-  moved = axis.measure(Step { east: move.east, north: move.north })
-  prove moved * whole_step <= rate * move.length
   prove rate * move.length <= max(rate, 0) * course.length.units * move.whole
   prove max(rate, 0) * course.length.units <= course.advance(heading, axis) * whole_step
-  prove rate * move.length <= course.advance(heading, axis) * whole_step * move.whole
 }
 
 // A step is no shorter than the part of it that lies along an axis.
@@ -57,7 +54,6 @@ proof fn step_is_long(axis: Axis, step: Step, gap: Int, distance: Int, whole: In
   prove along * along + across * across == axis.dot(axis) * step.squared()
   prove along * along >= gap * gap * (whole * whole)
   prove gap * gap * (whole * whole) >= distance * distance * axis.dot(axis) * (whole * whole)
-  prove axis.dot(axis) > 0
 }
 
 proof fn mean_is_above_least(a: Int, b: Int, part: Int, whole: Int) {
@@ -86,10 +82,6 @@ proof fn gap_is_kept(
     step = step_after(move, course.start, edge, along.part)
     move_is_within_advance(course, heading, move, axis)
     mean_is_above_least(first, second, part, move.whole)
-    prove axis.measure(step)
-      == first * (move.whole - part)
-        + second * part
-        - axis.measure(Step { east: move.east, north: move.north })
     step_is_long(axis, step, gap, distance, move.whole)
   }
 }
