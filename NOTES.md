@@ -13,6 +13,9 @@ None.
 7. In each of the plan's winds, at every speed from calm up to the one given, a passing rack's fallout stays the separation from every spectator line, crowd area and building, and outside those areas.
 8. Adding a wind never makes a failing rack pass.
 9. A rack's wind limit is never higher than it can really stand.
+10. Tilting changes nothing about a rack but its angle.
+11. No whole angle that's nearer to the planned one would have let a tilted rack pass.
+12. Racks are tilted only with `--tilt`, and only before the editor first opens. What the designer types is never tilted.
 
 ## Other rules
 - Numbers have at most two decimal places, and coordinates and the separation are at most 10,000,000 ft in size, which keeps the geometry exact. Any other number is refused, and never rounded.
@@ -23,6 +26,8 @@ None.
 - A circle that's centered inside a building or a crowd area in calm air is also short by the distance to the nearest side. That's rounded down too, so such a shortfall can be up to 0.01 ft low. One that a wind carries there is at a distance of 0, however far in it goes.
 - A rack's clearance from each thing is the worst among calm and the winds, each rounded down to 0.01 ft. Ties go to calm, and then to the earlier wind.
 - A tie for `nearest` goes to the earliest in the plan, and `worst wind` is the one for that thing, even if a later thing is as near in calm air.
+- Tilting only tries angles up to the caliber's maximum, by rule 2. A rack whose fallout would only clear at a steeper one stays as planned. A rack that fails just for being too steep is tilted like any other.
+- A tilted rack has passed, so by rule 3 it can't be changed in the editor.
 - A correction may change a failing rack's position, caliber, bearing and angle. Deleting its line leaves it as it was. To add or drop a rack, edit the plan.
 - A draft's line is ignored, with a warning, if it can't be read, changes the site, such as by giving a crowd area or a wind, or names a rack that isn't failing. So are two lines for one rack. The other lines still count.
 - A draft that changes no rack is reopened if one of its lines was ignored, unless it's the same text that was saved the time before.
