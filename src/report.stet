@@ -40,12 +40,12 @@ fn describe_wind(wind: Wind) -> Text {
 // This is empty if every rack passed as planned.
 pub fn unfinished(review: Review) -> Text {
   claim every entry in review.entries {
-    if entry.was_corrected or not entry.passes() {
+    if entry.status is not :as_planned or not entry.passes() {
       statements_in(result).has(some(Statement.rack(entry.rack)))
     }
   }
 
-  mended = review.entries.filter(entry => entry.was_corrected and entry.passes())
+  mended = review.entries.filter(entry => entry.status is not :as_planned and entry.passes())
   var out = Writer()
   if not mended.is_empty() {
     out.add_comment("Corrected and passing, but not saved in the plan:")
@@ -118,6 +118,11 @@ fn row(entry: Entry, site: Site) -> List<Text> {
     cells.push("{safety.wind_limit(setup, site)} mph")
   }
 
-  cells.push(if entry.was_corrected { "corrected" } else { "as planned" })
+  cells.push(match entry.status {
+    :as_planned => "as planned"
+    :tilted(planned) => "tilted from {number(planned)}"
+    :corrected => "corrected"
+  })
+
   cells
 }

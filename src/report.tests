@@ -49,3 +49,14 @@ test "a tie for nearest goes to the earliest in the plan, with its own worst win
   last_row = final(Review(plan.parse(text))).lines().last() else panic("there's a row")
   expect last_row.words().list().join(" ") == "# A 0.00,0.00 210.00 90.00 {cells} 6 mph as planned"
 }
+
+test "a tilted rack is reported at its new angle, with the planned one as its status" {
+  (written, printed) = each(("0", "0"), ("2.00", "2"), ("2.50", "2.5"), ("3.25", "3.25"))
+  rack = "rack A at 0,200 caliber 3 bearing 0 angle"
+  var review = Review(plan.parse("separation 50\nspectators lawn -9,0 9,0\n{rack} {written}"))
+  review.tilt()
+  last_row = final(review).lines().last() else panic("there's a row")
+  expect last_row.words().list().join(" ")
+    == "# A 0.00,263.00 210.00 53.00 spectator line lawn tilted from {printed}"
+  expect unfinished(review) == "# Corrected and passing, but not saved in the plan:\n\n{rack} 6\n\n"
+}

@@ -1,11 +1,16 @@
 // A plan's racks, each with the verdict on it.
+import ./calibers { AimAngle }
 import ./fallout { Setup }
 import ./plan { Plan, has_distinct_names }
 import ./safety { Fault, is_safe }
 import ./site { Site }
 import ./statements { Rack }
+import ./tilting { has_remedy, is_nearest_remedy }
 
-pub data Entry { rack: Rack, faults: List<Fault>, was_corrected: Bool = false }
+// Who chose a rack's setup: the plan, the search for an angle, or the designer in their editor.
+pub type Status = as_planned | tilted(from: AimAngle) | corrected
+
+pub data Entry { rack: Rack, faults: List<Fault>, status: Status = :as_planned }
 
 pub fn Entry.passes(self) -> Bool { @faults.is_empty() }
 
@@ -35,6 +40,33 @@ pub spec fn preserves(earlier: Review, later: Review) -> Bool {
     }
 }
 
+// Whether `later` is what tilting should make of `earlier`. If that fails and a whole angle would
+// let it pass, it has the nearest such angle, and is marked with the one that it had.
+pub spec fn is_after_tilting(earlier: Entry, later: Entry, site: Site) -> Bool {
+  planned = earlier.rack.setup
+  if is_safe(planned, site) or not has_remedy(planned, site) { return later == earlier }
+
+  angle = later.rack.setup.angle
+  later.rack == Rack { ..earlier.rack, setup: Setup { ..planned, angle } }
+    and is_nearest_remedy(angle, planned, site)
+    and later.status == :tilted(planned.angle)
+}
+
+// Gives each failing rack the nearest whole angle at which it passes, if there is one.
+pub fn Review.tilt(edit self) {
+  claim preserves(old self, self)
+  claim every i, entry in old @entries { is_after_tilting(entry, @entries[i], @site) }
+
+  @entries = @entries.map(entry => entry.tilted(@site))
+}
+
+fn Entry.tilted(self, site: Site) -> Entry {
+  if @passes() { return self }
+  angle = tilting.nearest_angle(@rack.setup, site) else return self
+  rack = Rack { ..@rack, setup: Setup { ..@rack.setup, angle } }
+  Entry { rack, faults: [], status: :tilted(@rack.setup.angle) }
+}
+
 // Gives each failing rack the setup that's under its name, if any, and checks it again.
 pub fn Review.correct(edit self, setups: Map<Text, Setup>) {
   claim preserves(old self, self)
@@ -50,7 +82,7 @@ pub fn Review.correct(edit self, setups: Map<Text, Setup>) {
 fn Entry.corrected(self, setups: Map<Text, Setup>, site: Site) -> Entry {
   setup = setups.get(@rack.name) else return self
   if @passes() or setup == @rack.setup { return self }
-  Entry { rack: Rack { ..@rack, setup }, faults: safety.faults(setup, site), was_corrected: true }
+  Entry { rack: Rack { ..@rack, setup }, faults: safety.faults(setup, site), status: :corrected }
 }
 
 pub fn Review.all_pass(self) -> Bool {

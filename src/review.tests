@@ -18,7 +18,7 @@ fn north_by(y: fallout.PlanCoordinate) -> Setup {
 test "corrected racks are checked again" {
   var review = sample()
   review.correct(Map.of_pairs([("B", north_by(260)), ("C", north_by(250))]))
-  expect review.entries.map(entry => entry.was_corrected) == [false, true, true]
+  expect review.entries.map(entry => entry.status) == [:as_planned, :corrected, :corrected]
   expect review.failing().map(entry => entry.faults)
     == [[:too_close(:spectators, "lawn", 10, none)]]
 
@@ -31,4 +31,14 @@ test "a rack that passed, an unknown rack and an unchanged one are left alone" (
   var review = sample()
   review.correct(Map.of_pairs([("A", setup), ("Z", setup), ("B", north_by(200))]))
   expect review == sample()
+}
+
+test "only a failing rack that an angle can mend is tilted" {
+  var review = sample()
+  review.correct(Map.of_pairs([("C", north_by(0))]))
+  before = review.entries
+  review.tilt()
+  tilted = Rack { name: "B", setup: Setup { ..north_by(200), angle: 6 } }
+  expect review.entries
+    == [before[0], Entry { rack: tilted, faults: [], status: :tilted(0) }, before[2]]
 }
