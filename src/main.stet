@@ -1,4 +1,4 @@
-// mortars PLAN
+// mortars [--tilt] PLAN
 //
 // Checks each rack of a site plan, opens those that fail in the designer's editor, and prints the
 // final layout with a report once they all pass.
@@ -12,12 +12,13 @@ import ./editing
 import ./grammar { describes }
 import ./plan { Plan }
 import ./report
-import ./review { Review, preserves }
+import ./review { Review, is_tilting_of, preserves }
 
 // Checks a fireworks show's mortar racks against the spectator lines and buildings on its plan.
 // Racks that fail are opened for correction in $VISUAL or $EDITOR.
 data Options {
   plan: cli.File,  // the site plan, which is only read
+  tilt: Bool,  // first give each failing rack the nearest whole angle at which it passes, if any
 }
 
 Options is cli.Cli { plan as "PLAN" }
@@ -62,6 +63,21 @@ fn run(options: Options) {
     }
   }
 
+  // The editing starts from the plan as it's written, or with --tilt from its tilted racks.
+  claim before editing.correct_all(start) {
+    any read_plan(_) returned original {
+      planned = Review(original)
+      if options.tilt { is_tilting_of(planned, start) } else { start == planned }
+    }
+  }
+
+  // A rack that passes by then is printed as it is, and nothing that's typed is tilted.
+  claim before print_layout(final) {
+    last editing.correct_all(start) returned _ and preserves(start, final)
+  }
+
+  claim before Review.tilt(_) { options.tilt and user.any_editor never called }
+
   // A run that succeeds prints it once.
   claim print_layout.calls.size <= 1
   claim if succeeds { print_layout returned _ }
@@ -78,6 +94,7 @@ fn run(options: Options) {
   claim before user.any_editor(text, _, _) { last draft.write(_, _) returned text }
 
   var review = Review(read_plan(options.plan.path()))
+  if options.tilt { review.tilt() }
   editing.correct_all(edit review) catch stopped {
     show_unfinished(review)
     fail Failure.racks_fail("no final layout: {stopped.message()}")

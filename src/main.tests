@@ -331,8 +331,10 @@ test "a whole session agrees with a plain model" (planned: [Placing; 3], replies
 }
 
 // Runs the tool on a whole plan, with no editor set.
-fn with_plan(text: Str, scene: fn(CommandResult)) {
-  scenarios.run(main, autostart: false, files: [("show", text)], () => scene(run_command("show")))
+fn with_plan(text: Str, scene: fn(CommandResult)) { with_command("show", text, scene) }
+
+fn with_command(line: Str, text: Str, scene: fn(CommandResult)) {
+  scenarios.run(main, autostart: false, files: [("show", text)], () => scene(run_command(line)))
 }
 
 const lawn_line = "spectators lawn -600,0 600,0\n"
@@ -545,5 +547,150 @@ test "of two winds that are as bad, the report names the earlier" with scenarios
     """
   with_plan(layout, outcome => {
     expect outcome == CommandResult { stdout: "{layout}\n{report}\n" }
+  })
+}
+
+const wide_lawn = "crowd lawn -3000,0 3000,0 3000,-400 -3000,-400\n"
+
+// Checks all that's printed for a plan that passes with --tilt, on either side of the plan's name.
+fn expect_tilting(site: Str, planned: Str, tilted: Str, rows: Str) {
+  top = "separation 50\n{site}"
+  verdict = "# Every rack passes, with a clearance of at least 50 ft."
+  with_command(each("--tilt show", "show --tilt"), top + planned, outcome => {
+    expect outcome == CommandResult { stdout: "{top}{tilted}\n\n{verdict}\n{rows}\n" }
+  })
+}
+
+test "--tilt raises a failing rack, and leaves one that passes" with scenarios {
+  planned = """
+    rack A1 at 0,200 caliber 3 bearing 0 angle 2
+    rack A2 at 100,300 caliber 3 bearing 0 angle 2.5
+    """
+  tilted = """
+    rack A1 at 0,200 caliber 3 bearing 0 angle 6
+    rack A2 at 100,300 caliber 3 bearing 0 angle 2.5
+    """
+  rows = """
+    # rack  fallout center  radius  clearance  nearest          status
+    # A1       0.00,263.00  210.00      53.00  crowd area lawn  tilted from 2
+    # A2     100.00,326.25  210.00     116.25  crowd area lawn  as planned
+    """
+  expect_tilting(wide_lawn, planned, tilted, rows)
+}
+
+test "--tilt goes up or down, as far as it has to" with scenarios {
+  planned = """
+    rack A1 at 0,300 caliber 3 bearing 180 angle 7.5
+    rack A2 at 100,302 caliber 3 bearing 180 angle 10
+    rack B1 at 200,470 caliber 6 bearing 180 angle 12
+    rack B2 at 300,400 caliber 6 bearing 0 angle 3.25
+    """
+  tilted = """
+    rack A1 at 0,300 caliber 3 bearing 180 angle 3
+    rack A2 at 100,302 caliber 3 bearing 180 angle 4
+    rack B1 at 200,470 caliber 6 bearing 180 angle 0
+    rack B2 at 300,400 caliber 6 bearing 0 angle 4
+    """
+  rows = """
+    # rack  fallout center  radius  clearance  nearest          status
+    # A1       0.00,268.50  210.00      58.50  crowd area lawn  tilted from 7.5
+    # A2     100.00,260.00  210.00      50.00  crowd area lawn  tilted from 10
+    # B1     200.00,470.00  420.00      50.00  crowd area lawn  tilted from 12
+    # B2     300.00,484.00  420.00      64.00  crowd area lawn  tilted from 3.25
+    """
+  expect_tilting(wide_lawn, planned, tilted, rows)
+}
+
+test "--tilt clears the plan's winds" with scenarios {
+  planned = """
+    rack A1 at 0,300 caliber 3 bearing 0 angle 0
+    rack A2 at 100,400 caliber 3 bearing 0 angle 0
+    """
+  tilted = """
+    rack A1 at 0,300 caliber 3 bearing 0 angle 5
+    rack A2 at 100,400 caliber 3 bearing 0 angle 0
+    """
+  rows = """
+    # rack  fallout center  radius  clearance  nearest          worst wind       wind limit  status
+    # A1       0.00,352.50  210.00      52.50  crowd area lawn  from 0 speed 15      15 mph  tilted from 0
+    # A2     100.00,400.00  210.00     100.00  crowd area lawn  from 0 speed 15      23 mph  as planned
+    """
+  expect_tilting("wind from 0 speed 15\n" + wide_lawn, planned, tilted, rows)
+}
+
+test "--tilt takes the smaller of two angles that are as near" with scenarios {
+  planned = """
+    rack A1 at 0,1000 caliber 3 bearing 90 angle 10
+    rack A2 at 0,1000 caliber 3 bearing 90 angle 10.25
+    """
+  tilted = """
+    rack A1 at 0,1000 caliber 3 bearing 90 angle 9
+    rack A2 at 0,1000 caliber 3 bearing 90 angle 11
+    """
+  rows = """
+    # rack  fallout center  radius  clearance  nearest       status
+    # A1     94.50,1000.00  210.00      50.11  building hut  tilted from 10
+    # A2    115.50,1000.00  210.00      50.11  building hut  tilted from 10.25
+    """
+  expect_tilting(wide_lawn + "building hut 105,740.1 125,700 85,700\n", planned, tilted, rows)
+}
+
+test "--tilt goes on past an angle that nears something else" with scenarios {
+  planned = "rack A1 at 0,200 caliber 3 bearing 0 angle 2"
+  tilted = "rack A1 at 0,200 caliber 3 bearing 0 angle 9"
+  rows = """
+    # rack  fallout center  radius  clearance  nearest       status
+    # A1       0.00,294.50  210.00      50.15  building hut  tilted from 2
+    """
+  expect_tilting(wide_lawn + "building hut 259,270 300,260 300,280\n", planned, tilted, rows)
+}
+
+test "--tilt changes nothing in a plan that passes" with scenarios {
+  planned = """
+    rack A1 at 0,400 caliber 3 bearing 180 angle 7.5
+    rack A2 at 100,260 caliber 3 bearing 90 angle 0
+    """
+  rows = """
+    # rack  fallout center  radius  clearance  nearest          status
+    # A1       0.00,321.25  210.00     111.25  crowd area lawn  as planned
+    # A2     100.00,260.00  210.00      50.00  crowd area lawn  as planned
+    """
+  expect_tilting(wide_lawn, planned, planned, rows)
+}
+
+const low_a1 = "rack A1 at 0,200 caliber 3 bearing 0 angle 2\n"
+
+test "a run that ends without a layout lists the tilted racks as corrected" with scenarios {
+  sideways = "rack A2 at 100,200 caliber 3 bearing 90 angle 5\n"
+  stderr = """
+    # Corrected and passing, but not saved in the plan:
+
+    rack A1 at 0,200 caliber 3 bearing 0 angle 6
+
+    # Failing:
+
+    # 60.00 ft short of clearing crowd area lawn
+    {sideways}
+    mortars: no final layout: neither VISUAL nor EDITOR names an editor to correct racks in
+
+    """
+  with_command("--tilt show", "separation 50\n" + wide_lawn + low_a1 + sideways, outcome => {
+    expect outcome == CommandResult { exit_code: 1, stderr }
+  })
+}
+
+test "without --tilt, no rack is tilted" with scenarios {
+  passing = "rack A2 at 100,300 caliber 3 bearing 0 angle 2.5\n"
+  with_plan("separation 50\n" + wide_lawn + low_a1 + passing, outcome => {
+    expect outcome.exit_code == 1 and outcome.stdout == ""
+    expect outcome.stderr.starts_with(
+      "# Failing:\n\n# 39.00 ft short of clearing crowd area lawn\n{low_a1}"
+    )
+  })
+}
+
+test "the help describes --tilt" with scenarios {
+  with_command("--help", "", outcome => {
+    expect outcome.stdout.contains("--tilt") and outcome.stdout.contains("nearest whole angle")
   })
 }

@@ -42,7 +42,7 @@ pub spec fn preserves(earlier: Review, later: Review) -> Bool {
 
 // Whether `later` is what tilting should make of `earlier`. If that fails and a whole angle would
 // let it pass, it has the nearest such angle, and is marked with the one that it had.
-pub spec fn is_after_tilting(earlier: Entry, later: Entry, site: Site) -> Bool {
+spec fn is_after_tilting(earlier: Entry, later: Entry, site: Site) -> Bool {
   planned = earlier.rack.setup
   if is_safe(planned, site) or not has_remedy(planned, site) { return later == earlier }
 
@@ -52,10 +52,15 @@ pub spec fn is_after_tilting(earlier: Entry, later: Entry, site: Site) -> Bool {
     and later.status == :tilted(planned.angle)
 }
 
+pub spec fn is_tilting_of(earlier: Review, later: Review) -> Bool {
+  preserves(earlier, later) and every i, entry in earlier.entries {
+    is_after_tilting(entry, later.entries[i], earlier.site)
+  }
+}
+
 // Gives each failing rack the nearest whole angle at which it passes, if there is one.
 pub fn Review.tilt(edit self) {
-  claim preserves(old self, self)
-  claim every i, entry in old @entries { is_after_tilting(entry, @entries[i], @site) }
+  claim is_tilting_of(old self, self)
 
   @entries = @entries.map(entry => entry.tilted(@site))
 }
