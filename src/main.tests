@@ -116,8 +116,12 @@ fn with_replies(replies: [Text], scene: fn(CommandResult, [Text])) {
 }
 
 fn with_session(racks: Str, replies: [Text], scene: fn(CommandResult, [Text])) {
+  with_command_session("show", racks, replies, scene)
+}
+
+fn with_command_session(line: Str, racks: Str, replies: [Text], scene: fn(CommandResult, [Text])) {
   with_editor(racks, replies, () => {
-    outcome = run_command("show")
+    outcome = run_command(line)
     var drafts = List<Text>()
     while scenarios.read_file("draft-{drafts.size}") is some(text) { drafts.push(text) }
     scene(outcome, drafts)
@@ -275,6 +279,14 @@ table Placing | setup: Str                              | passes: Bool {
   steepest    | "0,900 caliber 8 bearing 0 angle 10"    | true
   too_close   | "0,259.99 caliber 3 bearing 0 angle 0"  | false
   too_steep   | "0,900 caliber 8 bearing 0 angle 10.01" | false
+  raised      | "0,259.99 caliber 3 bearing 0 angle 1"  | true
+  sideways    | "0,259.99 caliber 3 bearing 90 angle 0" | false
+}
+
+table after_tilting(placing: Placing) -> Placing {
+  :too_close => :raised
+  :too_steep => :steepest
+  else       => placing
 }
 
 // The line that a reply has for each of the racks R0 to R3, if any. The plan only has the first
@@ -298,9 +310,13 @@ fn reply_text(round: Int, reply: Reply) -> Text {
   text
 }
 
-test "a whole session agrees with a plain model" (planned: [Placing; 3], replies: Replies)
-    with scenarios {
-  var racks = planned, shown = List<Text>()
+test "a whole session agrees with a plain model" (
+  planned: [Placing; 3],
+  tilts: Bool,
+  replies: Replies,
+) with scenarios {
+  var racks = planned.map(rack => if tilts { after_tilting(rack) } else { rack })
+  var shown = List<Text>()
   while racks.any(rack => not rack.passes) {
     reply = replies.get(shown.size)
     shown.push(
@@ -319,7 +335,8 @@ test "a whole session agrees with a plain model" (planned: [Placing; 3], replies
   }
 
   texts = List.filled_by(replies.size, round => reply_text(round, replies[round]))
-  with_session(all_placed(planned), texts, (outcome, drafts) => {
+  command = if tilts { "--tilt show" } else { "show" }
+  with_command_session(command, all_placed(planned), texts, (outcome, drafts) => {
     expect drafts.map(text => racks_in(text)) == shown
     if racks.all(rack => rack.passes) {
       expect outcome.exit_code == 0 and outcome.stdout.starts_with(site_lines)
@@ -686,6 +703,46 @@ test "without --tilt, no rack is tilted" with scenarios {
     expect outcome.stderr.starts_with(
       "# Failing:\n\n# 39.00 ft short of clearing crowd area lawn\n{low_a1}"
     )
+  })
+}
+
+const tilted_d = "rack D at 100,200 caliber 3 bearing 0 angle 6\n"
+
+test "the editor isn't opened if tilting leaves no rack failing" with scenarios {
+  with_command_session("--tilt show", unsafe_c + unsafe_d, [mended_d], (outcome, drafts) => {
+    expect outcome.exit_code == 0 and outcome.stderr == "" and drafts.is_empty()
+    expect racks_in(outcome.stdout) == unsafe_c.replace("angle 16", "angle 12") + tilted_d
+  })
+}
+
+test "what's typed in the editor isn't tilted, and a tilted rack can't be edited" with scenarios {
+  // One degree would mend this.
+  closer_e = mended_e.replace("0,190", "0,185")
+  replies: List<Text> = [closer_e + mended_d, mended_e]
+  with_command_session("--tilt show", safe_a + unsafe_d + unsafe_e, replies, (outcome, drafts) => {
+    expect drafts.map(text => racks_in(text)) == [unsafe_e, closer_e]
+    expect outcome.exit_code == 0 and racks_in(outcome.stdout) == safe_a + tilted_d + mended_e
+    expect outcome.stderr == "mortars: ignored rack D isn't one of the failing racks\n"
+    expect outcome.stdout.lines().last_items(3).map(row => row.cut_text("lawn  ").1)
+      == ["as planned", "tilted from 0", "corrected"]
+  })
+}
+
+test "however a run ends, the tilted racks are shown with the corrected ones" with scenarios {
+  ending = each(Ending.all)
+  (unsafe_f, mended_f) = (unsafe_e.replace("E", "F"), mended_e.replace("E", "F"))
+  replies: List<Text> = [mended_f, ending.last_reply]
+  with_editor(unsafe_f + safe_a + unsafe_d + unsafe_e, replies, () => {
+    process = start_command("--tilt show", has_piped_output: true)
+    if ending is :reader_gone { process.close_output() }
+    if ending.signal is some(signal) {
+      _ = tasks.sleep(1m)
+      process.signal(signal)
+    }
+
+    expect process.wait_for_exit(1m) == ending.exit_code and process.stdout() == ""
+    expect process.stderr()
+      .starts_with("# Corrected and passing, but not saved in the plan:\n\n{mended_f}{tilted_d}")
   })
 }
 

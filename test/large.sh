@@ -29,6 +29,15 @@ test "$(cat shown)" = 5000
 sed 's/,100 caliber/,1500 caliber/' show > expected
 grep '^[^#]' final | diff expected -
 
+# No angle mends the racks that fail there, so --tilt tries every one and leaves them as they are.
+EDITOR='sh editor' "$PROGRAM" --tilt show | cmp final -
+
+# Once they stand farther back, it mends them all.
+sed 's/,100 caliber/,340 caliber/' show > farther
+EDITOR=false "$PROGRAM" --tilt farther > final
+test "$(grep -c 'tilted from 10$' final)" -gt 2000
+"$PROGRAM" final > again
+
 # The same in nine winds. Any rack that fails is moved to where it can stand them.
 for from in 0 45 90 135 180 225 270 315 any; do echo "wind from $from speed 60"; done >> show
 cat > editor <<'END'

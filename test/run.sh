@@ -32,6 +32,10 @@ expect_text out 'Every rack passes'
 expect_exit 1 "$PROGRAM" steep
 expect_text err 'angle 16 is over the maximum of 15'
 
+expect_exit 0 "$PROGRAM" --tilt steep
+expect_text out 'rack B at 0,900 caliber 6 bearing 0 angle 15'
+expect_text out 'tilted from 16'
+
 # An editor that changes nothing ends the run.
 expect_exit 1 env EDITOR=true "$PROGRAM" steep
 test ! -s out
