@@ -62,6 +62,13 @@ pub spec fn is_tilting_of(earlier: Review, later: Review) -> Bool {
 pub fn Review.tilt(edit self) {
   claim is_tilting_of(old self, self)
 
+  // The harm that must never happen: a rack is moved or turned, or is given an unsafe angle.
+  claim every i, entry in old @entries {
+    setup = @entries[i].rack.setup
+    Setup { ..setup, angle: entry.rack.setup.angle } == entry.rack.setup
+      and (setup == entry.rack.setup or is_safe(setup, @site))
+  }
+
   @entries = @entries.map(entry => entry.tilted(@site))
 }
 
