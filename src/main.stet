@@ -71,9 +71,9 @@ fn run(options: Options) {
     }
   }
 
-  // A rack that passes by then is printed as it is, and nothing that's typed is tilted.
+  // The layout is just what the editing left, so nothing that's typed is tilted.
   claim before print_layout(final) {
-    last editing.correct_all(start) returned _ and preserves(start, final)
+    last editing.correct_all(edited) returned _ and final == edited
   }
 
   claim before Review.tilt(_) { options.tilt and user.any_editor never called }
