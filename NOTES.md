@@ -28,6 +28,7 @@ None.
 - A tie for `nearest` goes to the earliest in the plan, and `worst wind` is the one for that thing, even if a later thing is as near in calm air.
 - Tilting only tries angles up to the caliber's maximum, by rule 2. A rack whose fallout would only clear at a steeper one stays as planned. A rack that fails just for being too steep is tilted like any other.
 - A tilted rack has passed, so by rule 3 it can't be changed in the editor.
+- A signal doesn't interrupt the first check or the tilting. If they're still going 5 s later, which takes a huge plan, the run ends with no list of racks.
 - A correction may change a failing rack's position, caliber, bearing and angle. Deleting its line leaves it as it was. To add or drop a rack, edit the plan.
 - A draft's line is ignored, with a warning, if it can't be read, changes the site, such as by giving a crowd area or a wind, or names a rack that isn't failing. So are two lines for one rack. The other lines still count.
 - A draft that changes no rack is reopened if one of its lines was ignored, unless it's the same text that was saved the time before.
