@@ -1,5 +1,35 @@
 # Reviews
 
+## 2027-01-07, at 55f614b
+No new bug. This review looked where the one below didn't. The code hasn't changed since, so that review's bug and its five gaps are still open.
+
+### For the owner to decide
+NOTES.md names the rule behind each of these. I tried them, and they could cost a user work, but none let a failing rack pass.
+
+1. **A loop over several plans can skip some without a word,** because the editor shares the tool's standard input. Copy harbor.plan to east.plan and west.plan, and at a terminal, with vim as the editor, run:
+
+       ls east.plan west.plan | while read p; do tmp/main $p > $p.out; done
+
+   vim takes `west.plan` as keystrokes and exits with an error. The run reports east.plan's racks, and west.plan is never checked or mentioned. Also, `cat harbor.plan | tmp/main /dev/stdin` gives the right layout, but leaves the terminal with no echo, as vim does whenever its input is a pipe. Should the editor read from the terminal when there is one?
+2. **What's typed on a second line for a rack, or under a mistyped name, is kept nowhere.** In harbor.plan's draft, copy A2's line and change the copy's bearing to 330. The warning is `rack A2 has more than one line`, the next draft has the old line, and the saved draft is deleted. Writing `b1` for `B1` does the same. A designer who keeps each old line to compare with would have to work out the whole round again. Should these lines be quoted, as an unreadable one is?
+3. **A shortfall stops growing once a wind carries the center into an area,** so it can be far less than the move that's needed:
+
+       separation 50
+       wind from 0 speed 60
+       crowd lawn -600,0 600,0 600,-800 -600,-800
+       rack A at 0,100 caliber 3 bearing 0 angle 0
+
+   A is `260.00 ft short`. Moved 260 ft straight back, to 0,360, it's still `260.00 ft short`, and it passes at 0,620. Should the message say that the figure is only a minimum?
+
+### What was tried
+- 1,500 random sessions through the built program, with 4,320 rounds of editing, half with `--tilt`, against a separate model. The drafts had slips, repeated and unknown racks, winds, a byte-order mark and each kind of line end. Every draft's racks and shortfalls, every layout and status, and every list after giving up matched.
+- 48,000 distances in a wind against 60-digit arithmetic, with sides from 0 to 18,000,000 ft long and winds almost along them. None was too high, none was 0.01 ft or more too low, and no wind was blamed that didn't bring the fallout nearer.
+- vim at a terminal with Ctrl-Z, `bg`, `fg`, `&` and `kill` while stopped, and with the output in `| less`, `| tee`, `$(...)` and `> file 2>&1`.
+- SIGINT, SIGTERM, SIGHUP and SIGQUIT in a second round, after the editor had saved, sent to the tool alone and to its group. No correction was lost. Nor was one with SIGHUP ignored, as by `nohup`.
+- Closed standard streams, limits on file size and open files, an empty environment, SIGCHLD ignored, odd command lines, an editor that doesn't wait, and 20,000 ignored lines in one draft.
+- Names that look alike or are keywords, control characters in comments, numbers with exponents, repeated building names, one area inside another, and the largest separation.
+- Size: 500 racks among 3,000 buildings in 8 winds took 0.4 s, or 5 s with `--tilt`. 1,000 racks among 10,000 buildings in 36 winds took 4 s, or 50 s with `--tilt`.
+
 ## 2027-01-07, at c1c0ffb
 One bug, which takes a large plan. No wrong verdict or angle was found.
 
