@@ -751,3 +751,75 @@ test "the help describes --tilt" with scenarios {
     expect outcome.stdout.contains("--tilt") and outcome.stdout.contains("nearest whole angle")
   })
 }
+
+fn needs_crowd(name: Str) -> CommandResult {
+  stderr = "mortars: --tilt needs a crowd area named {name}, to show where the people at spectator"
+    + " line {name} stand\n"
+  CommandResult { exit_code: 2, stderr }
+}
+
+const vip_crowd = "crowd vip 2000,0 2100,0 2100,100\n"
+const upright_behind_line = "rack A at 0,-50 caliber 3 bearing 180 angle 0\n"
+
+test "--tilt is refused if a spectator line has no crowd area of its name" with scenarios {
+  text = "separation 50\n" + lawn_line + each("", vip_crowd) + upright_behind_line
+  with_command("--tilt show", text, outcome => { expect outcome == needs_crowd("lawn") })
+}
+
+test "--tilt doesn't aim a rack into the crowd area behind a line" with scenarios {
+  text = "separation 50\n" + lawn_line + lawn_crowd + upright_behind_line
+  with_command("--tilt show", text, outcome => {
+    expect outcome.exit_code == 1 and outcome.stdout == ""
+    expect outcome.stderr.contains(
+      "310.00 ft short of clearing crowd area lawn\n{upright_behind_line}"
+    )
+  })
+}
+
+test "lines may share a crowd area, and a crowd area needs no line" with scenarios {
+  site = lawn_crowd + "spectators lawn -600,20 0,20\nspectators lawn 0,20 600,20\n" + vip_crowd
+  planned = """
+    rack A at 100,200 caliber 3 bearing 0 angle 2
+    rack B at -100,400 caliber 3 bearing 0 angle 0
+    """
+  rows = """
+    # rack  fallout center  radius  clearance  nearest              status
+    # A      100.00,284.00  210.00      54.00  spectator line lawn  tilted from 2
+    # B     -100.00,400.00  210.00     170.00  spectator line lawn  as planned
+    """
+  expect_tilting(site, planned, planned.replace("angle 2", "angle 8"), rows)
+}
+
+test "only --tilt is refused, even if every rack passes, and it names the first such line"
+    with scenarios {
+  layout = "separation 50\n" + lawn_line + lawn_crowd + """
+    spectators pier 1000,0 1000,600
+    building pier 1100,0 1200,0 1200,100
+    crowd Pier 1000,200 1100,200 1100,600 1000,600
+    spectators dock -1000,0 -1000,600
+    rack A at 0,400 caliber 3 bearing 0 angle 5
+    """
+  report = """
+    # Every rack passes, with a clearance of at least 50 ft.
+    # rack  fallout center  radius  clearance  nearest              status
+    # A        0.00,452.50  210.00     242.50  spectator line lawn  as planned
+    """
+  (command, expected) = each(
+    ("show --tilt", needs_crowd("pier")),
+    ("show", CommandResult { stdout: "{layout}\n\n{report}\n" }),
+  )
+  with_command(command, layout, outcome => { expect outcome == expected })
+}
+
+test "a refused --tilt opens no editor, and a plan's other mistakes come first" with scenarios {
+  (racks, expected) = each(
+    (unsafe_e, needs_crowd("lawn")),
+    (
+      unsafe_e + unsafe_e,
+      CommandResult { exit_code: 2, stderr: "mortars: line 5: there's already a rack E\n" },
+    ),
+  )
+  with_command_session("--tilt show", racks, [mended_e], (outcome, drafts) => {
+    expect outcome == expected and drafts.is_empty()
+  })
+}
