@@ -60,6 +60,8 @@ pub spec fn is_tilting_of(earlier: Review, later: Review) -> Bool {
 
 // Gives each failing rack the nearest whole angle at which it passes, if there is one.
 pub fn Review.tilt(edit self) {
+  // A rack behind a bare spectator line could be made to pass by aiming it into the audience.
+  proved require @site.shows_every_crowd()
   claim is_tilting_of(old self, self)
 
   // The harm that must never happen: a rack is moved or turned, or is given an unsafe angle.

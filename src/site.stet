@@ -31,6 +31,17 @@ pub type Separation = Feet where 0.01 <= it <= 10_000_000
 
 pub data Site { separation: Separation, features: List<Feature>, winds: List<Wind> = [] }
 
+// Whether the feature is a spectator line, and no crowd area has its name. Nothing then shows which
+// side of it people stand on.
+pub spec fn Site.lacks_crowd_for(self, line: Feature) -> Bool {
+  line.kind is :spectators
+    and not any area in @features { area.kind is :crowd and area.name == line.name }
+}
+
+pub spec fn Site.shows_every_crowd(self) -> Bool {
+  every feature in @features { not @lacks_crowd_for(feature) }
+}
+
 // Claims don't use the table's column for this, so that they'd show a slip in it.
 pub spec fn Feature.has_outline(self) -> Bool { @kind is :building | :crowd }
 
