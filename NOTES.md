@@ -16,6 +16,7 @@ None.
 10. Tilting changes nothing about a rack but its angle.
 11. No whole angle that's nearer to the planned one would have let a tilted rack pass.
 12. Racks are tilted only with `--tilt`, and only before the editor first opens. What the designer types is never tilted.
+13. No rack is tilted on a plan that has a spectator line with no crowd area of its name.
 
 ## Other rules
 - Numbers have at most two decimal places, and coordinates and the separation are at most 10,000,000 ft in size, which keeps the geometry exact. Any other number is refused, and never rounded.

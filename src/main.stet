@@ -25,22 +25,34 @@ Options is cli.Cli { plan as "PLAN" }
 
 type Failure = racks_fail(Text) | bad_plan(Text) | write_failed(Text) | reader_gone
 
-fn read_plan(path: Path) -> Plan {
+fn read_plan(path: Path, is_for_tilting: Bool) -> Plan {
   claim if succeeds {
     any io.read_text(from, _) returned text { from == path and describes(text, result) }
   }
 
   claim if succeeds { result.is_valid() }
+  claim if succeeds and is_for_tilting { result.site.shows_every_crowd() }
 
-  // It only fails if the file can't be read, or isn't a valid plan.
+  // It only fails if the file can't be read, isn't a valid plan, or isn't fit to be tilted.
   claim if fails {
-    io.read_text(path, system.no_limit) failed _ or plan.parse failed _
+    io.read_text(path, system.no_limit) failed _
+      or plan.parse failed _
+      or (is_for_tilting
+        and any plan.parse(_) returned parsed { not parsed.site.shows_every_crowd() })
   }
 
   claim before plan.parse(text) { last io.read_text(path, _) returned text }
 
   text = io.read_text(path) catch e { fail Failure.bad_plan("{e}") }
-  plan.parse(text) catch e { fail Failure.bad_plan(e.message()) }
+  parsed = plan.parse(text) catch e { fail Failure.bad_plan(e.message()) }
+  if is_for_tilting and parsed.site.line_without_crowd() is some(name) {
+    fail Failure.bad_plan(
+      "--tilt needs a crowd area named {name},"
+        + " to show where the people at spectator line {name} stand"
+    )
+  }
+
+  parsed
 }
 
 fn print_layout(review: Review) {
@@ -58,14 +70,14 @@ fn print_layout(review: Review) {
 fn run(options: Options) {
   // The layout that's printed is the plan that was named, apart from its failing racks' setups.
   claim before print_layout(final) {
-    any read_plan(path) returned original {
+    any read_plan(path, _) returned original {
       path == options.plan.path() and preserves(Review(original), final)
     }
   }
 
   // The editing starts from the plan as it's written, or with --tilt from its tilted racks.
   claim before editing.correct_all(start) {
-    any read_plan(_) returned original {
+    any read_plan(_, _) returned original {
       planned = Review(original)
       if options.tilt { is_tilting_of(planned, start) } else { start == planned }
     }
@@ -84,7 +96,7 @@ fn run(options: Options) {
 
   // One that fails after reading the plan shows the designer their corrections instead.
   claim if fails {
-    after read_plan(_) returned _ {
+    after read_plan(_, _) returned _ {
       last report.unfinished(_) returned text and (text.is_empty() or io.print_error(text) called)
     }
   }
@@ -93,7 +105,7 @@ fn run(options: Options) {
   claim never uses Stdout except [print_layout]
   claim before user.any_editor(text, _, _) { last draft.write(_, _) returned text }
 
-  var review = Review(read_plan(options.plan.path()))
+  var review = Review(read_plan(options.plan.path(), is_for_tilting: options.tilt))
   if options.tilt { review.tilt() }
   editing.correct_all(edit review) catch stopped {
     show_unfinished(review)

@@ -336,7 +336,8 @@ test "a whole session agrees with a plain model" (
 
   texts = List.filled_by(replies.size, round => reply_text(round, replies[round]))
   command = if tilts { "--tilt show" } else { "show" }
-  with_command_session(command, all_placed(planned), texts, (outcome, drafts) => {
+  lines = all_placed(planned) + if tilts { lawn_crowd } else { "" }
+  with_command_session(command, lines, texts, (outcome, drafts) => {
     expect drafts.map(text => racks_in(text)) == shown
     if racks.all(rack => rack.passes) {
       expect outcome.exit_code == 0 and outcome.stdout.starts_with(site_lines)
@@ -709,7 +710,8 @@ test "without --tilt, no rack is tilted" with scenarios {
 const tilted_d = "rack D at 100,200 caliber 3 bearing 0 angle 6\n"
 
 test "the editor isn't opened if tilting leaves no rack failing" with scenarios {
-  with_command_session("--tilt show", unsafe_c + unsafe_d, [mended_d], (outcome, drafts) => {
+  lines = lawn_crowd + unsafe_c + unsafe_d
+  with_command_session("--tilt show", lines, [mended_d], (outcome, drafts) => {
     expect outcome.exit_code == 0 and outcome.stderr == "" and drafts.is_empty()
     expect racks_in(outcome.stdout) == unsafe_c.replace("angle 16", "angle 12") + tilted_d
   })
@@ -719,7 +721,8 @@ test "what's typed in the editor isn't tilted, and a tilted rack can't be edited
   // One degree would mend this.
   closer_e = mended_e.replace("0,190", "0,185")
   replies: List<Text> = [closer_e + mended_d, mended_e]
-  with_command_session("--tilt show", safe_a + unsafe_d + unsafe_e, replies, (outcome, drafts) => {
+  lines = lawn_crowd + safe_a + unsafe_d + unsafe_e
+  with_command_session("--tilt show", lines, replies, (outcome, drafts) => {
     expect drafts.map(text => racks_in(text)) == [unsafe_e, closer_e]
     expect outcome.exit_code == 0 and racks_in(outcome.stdout) == safe_a + tilted_d + mended_e
     expect outcome.stderr == "mortars: ignored rack D isn't one of the failing racks\n"
@@ -732,7 +735,7 @@ test "however a run ends, the tilted racks are shown with the corrected ones" wi
   ending = each(Ending.all)
   (unsafe_f, mended_f) = (unsafe_e.replace("E", "F"), mended_e.replace("E", "F"))
   replies: List<Text> = [mended_f, ending.last_reply]
-  with_editor(unsafe_f + safe_a + unsafe_d + unsafe_e, replies, () => {
+  with_editor(lawn_crowd + unsafe_f + safe_a + unsafe_d + unsafe_e, replies, () => {
     process = start_command("--tilt show", has_piped_output: true)
     if ending is :reader_gone { process.close_output() }
     if ending.signal is some(signal) {

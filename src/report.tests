@@ -53,7 +53,8 @@ test "a tie for nearest goes to the earliest in the plan, with its own worst win
 test "a tilted rack is reported at its new angle, with the planned one as its status" {
   (written, printed) = each(("0", "0"), ("2.00", "2"), ("2.50", "2.5"), ("3.25", "3.25"))
   rack = "rack A at 0,200 caliber 3 bearing 0 angle"
-  var review = Review(plan.parse("separation 50\nspectators lawn -9,0 9,0\n{rack} {written}"))
+  site = "separation 50\nspectators lawn -9,0 9,0\ncrowd lawn -9,0 9,0 0,-9\n"
+  var review = Review(plan.parse("{site}{rack} {written}"))
   review.tilt()
   last_row = final(review).lines().last() else panic("there's a row")
   expect last_row.words().list().join(" ")

@@ -5,6 +5,7 @@ fn sample() -> Review {
   Review(plan.parse("""
     separation 50
     spectators lawn -500,0 500,0
+    crowd lawn -500,-500 500,-500 0,-900
     rack A at 0,300 caliber 3 bearing 0 angle 0
     rack B at 0,200 caliber 3 bearing 0 angle 0
     rack C at 0,200 caliber 3 bearing 0 angle 0

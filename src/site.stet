@@ -42,6 +42,21 @@ pub spec fn Site.shows_every_crowd(self) -> Bool {
   every feature in @features { not @lacks_crowd_for(feature) }
 }
 
+// The name of the first spectator line that lacks a crowd area, if any.
+pub fn Site.line_without_crowd(self) -> Name? {
+  claim (result is none) == @shows_every_crowd()
+  claim if result is some(name) {
+    any i, line in @features {
+      line.name == name
+        and @lacks_crowd_for(line)
+        and every j in 0..i { not @lacks_crowd_for(@features[j]) }
+    }
+  }
+
+  crowds = Set.of(@features.filter(area => area.kind is :crowd).map(area => area.name))
+  @features.first_where(line => line.kind is :spectators and not crowds.has(line.name))?.name
+}
+
 // Claims don't use the table's column for this, so that they'd show a slip in it.
 pub spec fn Feature.has_outline(self) -> Bool { @kind is :building | :crowd }
 

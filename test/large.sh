@@ -1,6 +1,6 @@
 #!/bin/sh
 # Checks and corrects a plan far larger than any real show: 10,000 racks, of which half fail,
-# against a spectator line of 500 points and 100 buildings.
+# against a spectator line of 500 points, its crowd area and 100 buildings.
 set -eu
 unset VISUAL
 
@@ -8,7 +8,7 @@ awk 'BEGIN {
   print "separation 50"
   printf "spectators lawn"
   for (i = 0; i < 500; i++) printf " %d,%d", i * 20, -(i % 7)
-  print ""
+  print "\ncrowd lawn 0,-10 10000,-10 10000,-900 0,-900"
   for (i = 0; i < 100; i++) {
     x = i * 100
     printf "building shed%d %d,3000 %d,3000 %d,3040 %d,3040\n", i, x, x + 40, x + 40, x

@@ -22,6 +22,7 @@ expect_text() {
 cat > safe <<'END'
 separation 50
 spectators lawn -500,0 500,0
+crowd lawn -500,0 500,0 0,-500
 rack A at 0,300 caliber 3 bearing 0 angle 10
 END
 expect_exit 0 "$PROGRAM" safe
