@@ -826,3 +826,14 @@ test "a refused --tilt opens no editor, and a plan's other mistakes come first" 
     expect outcome == expected and drafts.is_empty()
   })
 }
+
+test "a plan with no racks is refused" with scenarios {
+  (command, site) = each(
+    ("show", lawn_crowd + "# rack A at 0,400 caliber 3 bearing 0 angle 0\n"),
+    ("--tilt show", lawn_line),
+  )
+  with_command(command, "separation 50\n" + site, outcome => {
+    stderr = "mortars: the plan has no 'rack' line\n"
+    expect outcome == CommandResult { exit_code: 2, stderr }
+  })
+}
