@@ -56,7 +56,8 @@ fn read_plan(path: Path, is_for_tilting: Bool) -> Plan {
 }
 
 fn print_layout(review: Review) {
-  proved require review.all_pass()
+  // It says that every rack passes, which mustn't be for want of a rack to check.
+  proved require review.entries.size > 0 and review.all_pass()
   claim if succeeds {
     io.printed() is some(output) and describes(output, review.layout())
   }

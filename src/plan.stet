@@ -22,7 +22,8 @@ pub spec fn has_simple_outlines(features: [Feature]) -> Bool {
 }
 
 pub spec fn Plan.is_valid(self) -> Bool {
-  has_distinct_names(@racks)
+  @racks.size > 0
+    and has_distinct_names(@racks)
     and has_simple_outlines(@site.features)
     and @site.features.any(feature => feature.kind is :spectators | :crowd)
 }
