@@ -7,7 +7,7 @@ None.
 1. A rack passes only if its shifted fallout circle stays at least the required separation from every spectator line, crowd area and building. No passing rack, and no point of its circle, is inside a crowd area or a building, or nearer than the separation to one or to a spectator line.
 2. No rack is accepted with an aim angle beyond its caliber's maximum.
 3. A rack that has passed is never shown for editing, and is never changed.
-4. A final layout is printed only when every rack in it passes.
+4. A final layout is printed only when it has a rack, and every rack in it passes.
 5. No rack that's written in the plan is lost or renamed, none is added, and no correction changes the site.
 6. A plan is refused for an outline exactly when that outline has fewer than three corners, or crosses, touches or doubles back on itself. README.md says how corners are counted.
 7. In each of the plan's winds, at every speed from calm up to the one given, a passing rack's fallout stays the separation from every spectator line, crowd area and building, and outside those areas.

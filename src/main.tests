@@ -31,7 +31,7 @@ test "a layout that passes is printed with its report" with scenarios {
 }
 
 test "the output is a plan that passes again" with scenarios {
-  with_racks(each("", safe_a + safe_b), () => {
+  with_racks(each(safe_a, safe_a + safe_b), () => {
     first = run_command("show")
     scenarios.write_file("final", first.stdout)
     expect first.exit_code == 0 and run_command("final") == first

@@ -38,6 +38,7 @@ fn follows_rules(written: [Spot]) -> Bool {
 
 fn plan_with(kind: Kind, points: Str) -> Text {
   "separation 50\nspectators lawn 0,0 1,0\n{kind.name} it {points}\n"
+    + "rack A at 0,300 caliber 3 bearing 0 angle 0\n"
 }
 
 fn refusal_of(text: Str) -> Text? {

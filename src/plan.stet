@@ -28,13 +28,18 @@ pub spec fn Plan.is_valid(self) -> Bool {
     and @site.features.any(feature => feature.kind is :spectators | :crowd)
 }
 
-pub type InvalidPlan = bad_line(line_number: Int, reason: Text) | no_separation | no_spectators
+pub type InvalidPlan =
+  | bad_line(line_number: Int, reason: Text)
+  | no_separation
+  | no_spectators
+  | no_racks
 
 pub fn InvalidPlan.message(self) -> Text {
   match self {
     :bad_line(line_number, reason) => "line {line_number}: {reason}"
     :no_separation => "the plan has no 'separation' line"
     :no_spectators => "the plan has no 'spectators' line and no 'crowd' line"
+    :no_racks => "the plan has no 'rack' line"
   }
 }
 
@@ -105,6 +110,8 @@ pub fn parse(text: Str) -> Plan {
   if not features.any(feature => feature.kind is :spectators | :crowd) {
     fail InvalidPlan.no_spectators
   }
+
+  if racks.is_empty() { fail InvalidPlan.no_racks }
 
   Plan { site: Site { separation: required, features, winds }, racks }
 }

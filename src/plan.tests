@@ -5,13 +5,13 @@ const rack_a = "rack A at 0,300 caliber 3 bearing 0 angle 5\n"
 const rack_b = "rack B at 10.5,500 caliber 6 bearing 22.5 angle 40\n"
 
 test "a plan is written back as it was read" {
-  text = site_lines + each("", rack_a, rack_b + rack_a)
+  text = site_lines + each(rack_a, rack_b + rack_a)
   expect parse(text).format().text == text
 }
 
 test "crowd areas may overlap anything, and keep their place among the other features" {
   text = "separation 50\ncrowd barn 0,900 9,900 9,909\nspectators lawn -500,0 500,0\n"
-    + "crowd lawn 0,-9 900,0 0,999\nbuilding barn 0,900 9,900 9,909\n"
+    + "crowd lawn 0,-9 900,0 0,999\nbuilding barn 0,900 9,900 9,909\n{rack_a}"
   expect parse(text).format().text == text
 }
 
@@ -28,11 +28,12 @@ test "racks may come first, and comments, CR LF and a byte-order mark are ignore
   expect parse(text) == parse(site_lines + rack_a)
 }
 
-test "a plan needs one separation, and a spectator line or a crowd area" {
+test "a plan needs one separation, a spectator line or a crowd area, and a rack" {
   expect parse("") fails :no_separation
   expect parse("spectators lawn 0,0 1,0") fails :no_separation
   expect parse("separation 5\nbuilding barn 0,0 1,0 1,1") fails :no_spectators
-  expect parse("separation 5\ncrowd lawn 0,0 1,0 1,1") succeeds
+  expect parse("separation 5\ncrowd lawn 0,0 1,0 1,1\n{rack_a}") succeeds
+  expect parse(site_lines) fails :no_racks
   expect parse(site_lines + "separation 1") fails :bad_line(4, "the separation is given twice")
 }
 
@@ -97,5 +98,9 @@ test "every rack is read, whatever the comments and line endings" (written: List
     text += end.text
   }
 
-  expect parse(text).racks == racks
+  if racks.is_empty() {
+    expect parse(text) fails :no_racks
+  } else {
+    expect parse(text).racks == racks
+  }
 }

@@ -2,6 +2,7 @@ import ./calibers { AimAngle, Caliber }
 import ./fallout { Bearing, PlanCoordinate }
 import ./geometry { Coordinate, Point }
 import ./plan
+import ./statements
 import ./winds { Mph, Speed }
 
 fn at(x: Coordinate, y: Coordinate) -> Point { Point { x, y } }
@@ -110,8 +111,9 @@ test "a rack passes exactly when it and its fallout stay clear of where people s
   angle: Allowed,
 ) {
   (x, y) = (Feet(100 * half_size.0), Feet(100 * half_size.1))
-  text = "separation {separation}\ncrowd lawn {x},{y} -{x},{y} -{x},-{y} {x},-{y}"
   setup = rack(Feet(100 * position.0), Feet(100 * position.1), bearing, angle)
+  text = "separation {separation}\ncrowd lawn {x},{y} -{x},{y} -{x},-{y} {x},-{y}\n"
+    + statements.rack_line(statements.Rack { name: "A", setup })
   circle = fallout.circle(setup)
   expect faults(setup, plan.parse(text).site).is_empty()
     == (is_clear_of_rectangle(setup.position(), at(x, y), separation)

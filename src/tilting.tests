@@ -4,7 +4,8 @@ import ./plan
 
 // The crowd stands south of the origin.
 fn lawn_and(lines: Str = "") -> Site {
-  plan.parse("separation 50\ncrowd lawn -3000,0 3000,0 3000,-400 -3000,-400\n{lines}").site
+  text = "separation 50\ncrowd lawn -3000,0 3000,0 3000,-400 -3000,-400\n{lines}\n"
+  plan.parse(text + "rack unused at 0,0 caliber 3 bearing 0 angle 0").site
 }
 
 // Its circle has a radius of 210 ft, and shifts 10.5 ft for each degree, up to 20.
