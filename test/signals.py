@@ -1,0 +1,75 @@
+#!/usr/bin/env python3
+# Signals the built program, $PROGRAM, once it has accepted a saved draft. Simulated time doesn't
+# pass while code computes, so only the real program can show how soon it answers.
+import math
+import os
+import signal
+import subprocess
+import tempfile
+import time
+
+SIGNALS = [signal.SIGINT, signal.SIGTERM, signal.SIGHUP]
+
+
+# Measuring one rack that's near this crowd area, in all of its winds, takes about 10 ms.
+def slow_site():
+    winds = "".join(f"wind from {10 * i} speed 25\n" for i in range(36))
+    turns = [i / 795.775 for i in range(5000)]
+    corners = " ".join(f"{1000 * math.cos(t):.2f},{500 * math.sin(t) - 500:.2f}" for t in turns)
+    return f"separation 50\n{winds}crowd lawn {corners}\n"
+
+
+def rack(name, north, angle=0):
+    return f"rack {name} at 0,{north} caliber 3 bearing 0 angle {angle}\n"
+
+
+def wait_until(is_ready):
+    deadline = time.monotonic() + 60
+    while not is_ready():
+        assert time.monotonic() < deadline, "the draft was never accepted"
+        time.sleep(0.002)
+
+
+# Starts a run whose editor saves the reply, and returns once the program has taken the draft back.
+def start_and_correct(plan, reply, **streams):
+    folder = tempfile.mkdtemp(dir=os.getcwd())
+    drafts = f"{folder}/drafts"
+    os.mkdir(drafts)
+    for name, text in [("show", plan), ("reply", reply)]:
+        with open(f"{folder}/{name}", "w") as file:
+            file.write(text)
+
+    process = subprocess.Popen(
+        [os.environ["PROGRAM"], "show"],
+        cwd=folder,
+        env={**os.environ, "VISUAL": "touch opened; cp reply", "TMPDIR": drafts},
+        stdin=subprocess.DEVNULL,
+        text=True,
+        start_new_session=True,
+        # Whatever started this script may have had some of them ignored.
+        preexec_fn=lambda: [signal.signal(each, signal.SIG_DFL) for each in SIGNALS],
+        **streams,
+    )
+    wait_until(lambda: os.path.exists(f"{folder}/opened") and not os.listdir(drafts))
+    return process
+
+
+def expect_shown_at_once(plan, reply, delay, sent):
+    process = start_and_correct(plan, reply, stdout=subprocess.PIPE, stderr=subprocess.PIPE)
+    time.sleep(delay)
+    process.send_signal(sent)
+    sent_at = time.monotonic()
+    layout, errors = process.communicate()
+    wait = time.monotonic() - sent_at
+
+    case = f"{sent.name} after {delay} s"
+    shown = "".join(line for line in errors.splitlines(True) if line.startswith("rack "))
+    assert shown == reply, f"{case}: the corrections weren't shown: {errors[-300:]}"
+    assert wait < 1, f"{case}: the corrections took {wait:.1f} s to show"
+    assert layout == "" and process.returncode == -sent, f"{case}: exit {process.returncode}"
+
+
+# Only X fails, but the report on the other racks takes a long time.
+long_report = slow_site() + rack("X", 100) + "".join(rack(f"R{i}", 900) for i in range(1500))
+for sent in SIGNALS:
+    expect_shown_at_once(long_report, rack("X", 950), 1, sent)
