@@ -3,6 +3,7 @@
 # pass while code computes, so only the real program can show how soon it answers.
 import math
 import os
+import random
 import signal
 import subprocess
 import tempfile
@@ -11,9 +12,9 @@ import time
 SIGNALS = [signal.SIGINT, signal.SIGTERM, signal.SIGHUP]
 
 
-# Measuring one rack that's near this crowd area, in all of its winds, takes about 10 ms.
-def slow_site():
-    winds = "".join(f"wind from {10 * i} speed 25\n" for i in range(36))
+# Measuring one rack that's near this crowd area takes about 10 ms for every 36 winds.
+def slow_site(bearings):
+    winds = "".join(f"wind from {bearing} speed 25\n" for bearing in bearings)
     turns = [i / 795.775 for i in range(5000)]
     corners = " ".join(f"{1000 * math.cos(t):.2f},{500 * math.sin(t) - 500:.2f}" for t in turns)
     return f"separation 50\n{winds}crowd lawn {corners}\n"
@@ -70,6 +71,39 @@ def expect_shown_at_once(plan, reply, delay, sent):
 
 
 # Only X fails, but the report on the other racks takes a long time.
-long_report = slow_site() + rack("X", 100) + "".join(rack(f"R{i}", 900) for i in range(1500))
+others = "".join(rack(f"R{i}", 900) for i in range(1500))
+long_report = slow_site(range(0, 360, 10)) + rack("X", 100) + others
 for sent in SIGNALS:
     expect_shown_at_once(long_report, rack("X", 950), 1, sent)
+
+# The wait may be in checking the corrections or in the report, and for one rack or for many. Each
+# rack starts far away but too steep, which is quick to check, and is moved to where it isn't. The
+# winds all blow away from the crowd, so it passes there.
+draw = random.Random(1)
+for corrected, passing, winds in [(1500, 0, 36), (20, 1500, 36), (1, 0, 54000), (1, 1, 54000)]:
+    site = slow_site(draw.randrange(100, 260) for _ in range(winds))
+    planned = "".join(rack(f"X{i}", 5000, angle=30) for i in range(corrected))
+    planned += "".join(rack(f"R{i}", 900) for i in range(passing))
+    reply = "".join(rack(f"X{i}", 300) for i in range(corrected))
+    for sent in SIGNALS:
+        for delay in [0, draw.randrange(500) / 1000]:
+            expect_shown_at_once(site + planned, reply, delay, sent)
+
+# Or it may be for a reader, as with `2>&1 | less`, who comes back well after the signal. The racks
+# before X are more than the pipe holds.
+others = "".join(rack(f"R{i}", 900) for i in range(50000))
+plan = "separation 50\nspectators lawn -600,0 600,0\n" + others + rack("X", 100)
+reply = rack("X", 950)
+runs = [
+    (sent, start_and_correct(plan, reply, stdout=subprocess.PIPE, stderr=subprocess.STDOUT))
+    for sent in SIGNALS
+]
+time.sleep(1)
+for sent, process in runs:
+    process.send_signal(sent)
+
+time.sleep(7)
+for sent, process in runs:
+    output = process.communicate()[0]
+    assert reply in output, f"{sent.name}: a slow reader wasn't shown the correction"
+    assert process.returncode == -sent, f"{sent.name}: exit {process.returncode}"
