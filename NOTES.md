@@ -17,6 +17,7 @@ None.
 11. No whole angle that's nearer to the planned one would have let a tilted rack pass.
 12. Racks are tilted only with `--tilt`, and only before the editor first opens. What the designer types is never tilted.
 13. No rack is tilted on a plan that has a spectator line with no crowd area of its name.
+14. Once a saved draft has been accepted, one SIGINT, SIGTERM or SIGHUP never ends the run without showing its corrections.
 
 ## Other rules
 - Numbers have at most two decimal places, and coordinates and the separation are at most 10,000,000 ft in size, which keeps the geometry exact. Any other number is refused, and never rounded.
@@ -30,10 +31,11 @@ None.
 - Tilting only tries angles up to the caliber's maximum, by rule 2. A rack whose fallout would only clear at a steeper one stays as planned. A rack that fails just for being too steep is tilted like any other.
 - A tilted rack has passed, so by rule 3 it can't be changed in the editor.
 - A signal doesn't interrupt the first check or the tilting. If they're still going 5 s later, which takes a huge plan, the run ends with no list of racks.
+- After that, a signalled run waits as long as it takes for standard error to be read, by rule 14. A second Ctrl-C ends it at once.
 - A correction may change a failing rack's position, caliber, bearing and angle. Deleting its line leaves it as it was. To add or drop a rack, edit the plan.
 - A draft's line is ignored, with a warning, if it can't be read, changes the site, such as by giving a crowd area or a wind, or names a rack that isn't failing. So are two lines for one rack. The other lines still count.
 - A draft that changes no rack is reopened if one of its lines was ignored, unless it's the same text that was saved the time before.
-- Corrections aren't saved to a file, so they're lost if the terminal has closed, or to SIGKILL or a power cut.
+- Corrections aren't saved to a file, so they're lost if the terminal has closed, or to SIGKILL, a power cut or a second Ctrl-C before they're shown.
 - If the editor exits with an error, that draft isn't used. Anything that it saved is kept, and the message says where.
 - What the editor prints goes to the terminal, or to standard error if there's none, and never into the layout.
 - The editor shares the tool's standard input, so a line editor such as ed can't be typed at when that's a pipe.

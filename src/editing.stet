@@ -1,9 +1,11 @@
 // Sends the failing racks to the designer's editor until they all pass.
+import cores
 import io
 import system
 import terminal
 import user
 import ./draft
+import ./fallout { Setup }
 import ./review { Review, preserves }
 
 // Why the editing ended while racks still fail.
@@ -13,6 +15,7 @@ pub type Stopped =
   | editor_failed
   | draft_left(Path)
   | draft_unusable(io.Error)
+  | interrupted(unchecked: Map<Text, Setup>)
 
 pub fn Stopped.message(self) -> Text {
   match self {
@@ -21,10 +24,11 @@ pub fn Stopped.message(self) -> Text {
     :editor_failed => "the editor didn't start, or exited with an error"
     :draft_left(path) => "the editor exited with an error, and what it saved is in {path}"
     :draft_unusable(reason) => "the editor's file couldn't be written or read: {reason}"
+    :interrupted(_) => "a signal came while the corrections were being checked"
   }
 }
 
-// If this fails, `review` still has the corrections that were made.
+// If this fails, `review` still has the corrections that were checked, and the failure any others.
 pub fn correct_all(edit review: Review) {
   claim preserves(old review, review)
   claim if succeeds { review.all_pass() }
@@ -67,11 +71,12 @@ pub fn correct_all(edit review: Review) {
     proof draft.omits_earlier_passes(text, old review, review)
     saved = open_editor(text)
     corrections = draft.read(saved, failing)
-    review.correct(corrections.setups)
     ignored = corrections.ignored
     for explanation in ignored {
       Log.line("mortars: ignored {system.unquoted_line(explanation)}")
     }
+
+    recheck(edit review, corrections.setups)
 
     // A slip earns another try, but a script that always saves the same text mustn't loop forever.
     if review.failing() == failing and (ignored.is_empty() or last_saved == saved) {
@@ -80,6 +85,17 @@ pub fn correct_all(edit review: Review) {
 
     last_saved = saved
   }
+}
+
+// This can take long on a large plan, so it's done where a signal can cut it short.
+fn recheck(edit review: Review, setups: Map<Text, Setup>) {
+  checked = cores.compute(() => {
+    var next = copy review
+    next.correct(setups)
+    next
+  })
+
+  review = checked else fail Stopped.interrupted(setups)
 }
 
 fn open_editor(text: Str) -> Text {

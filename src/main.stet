@@ -3,12 +3,15 @@
 // Checks each rack of a site plan, opens those that fail in the designer's editor, and prints the
 // final layout with a report once they all pass.
 import cli
+import cores
 import io
 import sockets
 import system
+import unix
 import user
 import ./draft
 import ./editing
+import ./fallout { Setup }
 import ./grammar { describes }
 import ./plan { Plan }
 import ./report
@@ -23,7 +26,9 @@ data Options {
 
 Options is cli.Cli { plan as "PLAN" }
 
-type Failure = racks_fail(Text) | bad_plan(Text) | write_failed(Text) | reader_gone
+const stop_signals: List<unix.SignalKind> = [:int, :term, :hup]
+
+type Failure = no_layout(Text) | bad_plan(Text) | write_failed(Text) | reader_gone
 
 fn read_plan(path: Path, is_for_tilting: Bool) -> Plan {
   claim if succeeds {
@@ -62,7 +67,17 @@ fn print_layout(review: Review) {
     io.printed() is some(output) and describes(output, review.layout())
   }
 
-  io.write_stdout(report.final(review)) catch e {
+  // This can take long on a large plan, so it's done where a signal can cut it short.
+  made = cores.compute(() => {
+    // Callers have proved this, but a proof can't carry that into the closure.
+    if not review.all_pass() { panic("every rack passes") }
+    report.final(review)
+  })
+
+  text = made else fail Failure.no_layout("a signal came while the report was being made")
+  prove text == report.final(review)
+  prove describes(text, review.layout())
+  io.write_stdout(text) catch e {
     if e.reason is :closed { fail Failure.reader_gone }
     fail Failure.write_failed("the output is incomplete: {e}")
   }
@@ -98,7 +113,8 @@ fn run(options: Options) {
   // One that fails after reading the plan shows the designer their corrections instead.
   claim if fails {
     after read_plan(_, _) returned _ {
-      last report.unfinished(_) returned text and (text.is_empty() or io.print_error(text) called)
+      last report.unfinished(_, _) returned text
+        and (text.is_empty() or io.print_error(text) called)
     }
   }
 
@@ -108,9 +124,29 @@ fn run(options: Options) {
 
   var review = Review(read_plan(options.plan.path(), is_for_tilting: options.tilt))
   if options.tilt { review.tilt() }
+  finish_despite_signal(() => correct_and_print(edit review))
+}
+
+// A signal still cancels `f`, but main's grace period doesn't start. So however long `f` needs to
+// show the corrections, as when its reader is slow, one signal can't end the program first.
+fn finish_despite_signal(f: fn() fails Failure) {
+  (outcome, received) = sockets.ignore_signals(stop_signals, () => {
+    sockets.until_signal(stop_signals, forever, () => failure_of(f))
+  })
+
+  if received is some(signal) { Signals.exit_with_signal(signal) }
+  if outcome is some(failure) { fail failure }
+}
+
+fn failure_of(f: fn() fails Failure) -> Failure? {
+  f() catch failure { return failure }
+  none
+}
+
+fn correct_and_print(edit review: Review) {
   editing.correct_all(edit review) catch stopped {
-    show_unfinished(review)
-    fail Failure.racks_fail("no final layout: {stopped.message()}")
+    show_unfinished(review, if stopped is :interrupted(unchecked) { unchecked } else { Map() })
+    fail Failure.no_layout(stopped.message())
   }
 
   print_layout(review) catch failure {
@@ -119,8 +155,8 @@ fn run(options: Options) {
   }
 }
 
-fn show_unfinished(review: Review) {
-  text = report.unfinished(review)
+fn show_unfinished(review: Review, unchecked: Map<Text, Setup> = Map()) {
+  text = report.unfinished(review, unchecked)
   if not text.is_empty() { io.print_error(text) }
 }
 
@@ -131,7 +167,7 @@ fn report_error(exit_code: u8, message: Str) -> u8 {
 fn run_and_report(options: Options) -> u8 {
   run(options) catch failure {
     return match failure {
-      :racks_fail(message) => report_error(1, message)
+      :no_layout(reason) => report_error(1, "no final layout: {reason}")
       :bad_plan(message) => report_error(2, message)
       :write_failed(message) => report_error(3, message)
       :reader_gone => 141  // As a shell shows SIGPIPE.
@@ -147,8 +183,7 @@ fn main() -> u8 {
   options = cli.read<Options>("mortars") catch e { return cli.report(e) }
 
   // A signal only cancels the run, so that it can still show the corrections so far.
-  (exit_code, received) =
-    sockets.until_signal([:int, :term, :hup], 5s, () => run_and_report(options))
+  (exit_code, received) = sockets.until_signal(stop_signals, 5s, () => run_and_report(options))
   if received is some(signal) { Signals.exit_with_signal(signal) }
   exit_code
 }

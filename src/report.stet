@@ -7,7 +7,7 @@ import ./plan { Plan }
 import ./review { Entry, Review }
 import ./safety { Fault, is_safe }
 import ./site { Site }
-import ./statements { Statement, number }
+import ./statements { Rack, Statement, number }
 import ./winds { Wind }
 import ./writer { Writer }
 
@@ -37,31 +37,56 @@ fn describe_wind(wind: Wind) -> Text {
 }
 
 // Where things stand when a run ends without a layout. The corrections aren't saved anywhere else.
-// This is empty if every rack passed as planned.
-pub fn unfinished(review: Review) -> Text {
+// `unchecked` has any that a signal kept from being checked. This is empty if every rack passed as
+// planned.
+pub fn unfinished(review: Review, unchecked: Map<Text, Setup> = Map()) -> Text {
   claim every entry in review.entries {
-    if entry.status is not :as_planned or not entry.passes() {
+    if not entry.passes() {
+      setup = unchecked.get(entry.rack.name) else entry.rack.setup
+      statements_in(result).has(some(Statement.rack(Rack { ..entry.rack, setup })))
+    } else if entry.status is not :as_planned {
       statements_in(result).has(some(Statement.rack(entry.rack)))
     }
   }
 
   mended = review.entries.filter(entry => entry.status is not :as_planned and entry.passes())
-  var out = Writer()
-  if not mended.is_empty() {
-    out.add_comment("Corrected and passing, but not saved in the plan:")
-    out.add_blank_line()
-    for i, entry in mended {
-      invariant statements_in(out.text) == mended[..i].map(each => some(Statement.rack(each.rack)))
+  changed = review.failing().filter_map(entry => changed_rack(entry.rack, unchecked))
+  failing = review.failing().filter(entry => changed_rack(entry.rack, unchecked) is none)
 
-      out.add(:rack(entry.rack))
+  prove every entry in review.failing() {
+    if changed_rack(entry.rack, unchecked) is some(rack) {
+      changed.has(rack)
+    } else {
+      failing.has(entry)
     }
-
-    out.add_blank_line()
   }
 
-  if not review.all_pass() { out.add_comment("Failing:") }
-  add_failures(edit out, review.failing())
+  var out = Writer()
+  add_racks(
+    edit out,
+    "Corrected and passing, but not saved in the plan:",
+    mended.map(entry => entry.rack),
+  )
+  add_racks(edit out, "Corrected, but not checked, and not saved in the plan:", changed)
+  if not failing.is_empty() { out.add_comment("Failing:") }
+  add_failures(edit out, failing)
   out.text
+}
+
+fn changed_rack(rack: Rack, setups: Map<Text, Setup>) -> Rack? {
+  setup = try setups.get(rack.name)
+  if setup == rack.setup { none } else { Rack { ..rack, setup } }
+}
+
+fn add_racks(edit out: Writer, heading: Str, racks: [Rack]) {
+  claim statements_in(out.text)
+    == statements_in(old out.text) + racks.map(rack => some(Statement.rack(rack)))
+
+  if racks.is_empty() { return }
+  out.add_comment(heading)
+  out.add_blank_line()
+  for rack in racks { out.add(:rack(rack)) }
+  out.add_blank_line()
 }
 
 // The final layout, and then a table of how each rack passes.

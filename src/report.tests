@@ -61,3 +61,29 @@ test "a tilted rack is reported at its new angle, with the planned one as its st
     == "# A 0.00,263.00 210.00 53.00 spectator line lawn tilted from {printed}"
   expect unfinished(review) == "# Corrected and passing, but not saved in the plan:\n\n{rack} 6\n\n"
 }
+
+fn upright(name: Str, north: Int) -> Text {
+  "rack {name} at 0,{north} caliber 3 bearing 0 angle 0\n"
+}
+
+fn north_by(y: PlanCoordinate) -> Setup { Setup { x: 0, y, caliber: :three, bearing: 0, angle: 0 } }
+
+test "a correction that wasn't checked is listed as such, in place of the rack's old line" {
+  racks = ["A", "B", "C", "D"].map(name => upright(name, 200)).join("")
+  var review = Review(plan.parse("separation 50\nspectators lawn -9,0 9,0\n{racks}"))
+  review.correct(Map.of_pairs([("A", north_by(300))]))
+  expect unfinished(review, Map.of_pairs([("B", north_by(200)), ("C", north_by(400))])) == """
+    # Corrected and passing, but not saved in the plan:
+
+    {upright("A", 300)}
+    # Corrected, but not checked, and not saved in the plan:
+
+    {upright("C", 400)}
+    # Failing:
+
+    # 60.00 ft short of clearing spectator line lawn
+    {upright("B", 200)}
+    # 60.00 ft short of clearing spectator line lawn
+    {upright("D", 200)}
+    """
+}

@@ -15,13 +15,14 @@ pub data Entry { rack: Rack, faults: List<Fault>, status: Status = :as_planned }
 pub fn Entry.passes(self) -> Bool { @faults.is_empty() }
 
 pub type Review { pub readonly site: Site, pub readonly entries: List<Entry> }
+  claim @entries.size > 0
   // No verdict is out of date.
   claim every entry in @entries { entry.passes() == is_safe(entry.rack.setup, @site) }
   // A name in a draft can only mean one rack.
   claim has_distinct_names(@entries.map(entry => entry.rack))
 
 pub fn Review.new(plan: Plan) -> Review {
-  proved require has_distinct_names(plan.racks)
+  proved require plan.racks.size > 0 and has_distinct_names(plan.racks)
   claim result.site == plan.site
   claim result.entries.map(entry => entry.rack) == plan.racks
 
