@@ -1,0 +1,65 @@
+#!/usr/bin/env python3
+# Runs the built program, $PROGRAM, with an editor that's typed at, and with other things on its
+# standard input.
+import os
+import pty
+
+PLAN = """separation 50
+spectators lawn -500,0 500,0
+rack A at 0,900 caliber 6 bearing 0 angle 16
+"""
+
+# It reads a line of keys, and makes that the rack's angle.
+EDITOR = """read angle
+sed "s/angle 16$/angle $angle/" "$1" > edited
+cat edited > "$1"
+"""
+
+for name, text in [("east.plan", PLAN), ("west.plan", PLAN), ("editor", EDITOR)]:
+    with open(name, "w") as file:
+        file.write(text)
+
+os.environ["VISUAL"] = "sh editor"
+
+
+# Types the keys ahead, and returns what the terminal showed.
+def at_terminal(command, keys):
+    child, terminal = pty.fork()
+    if child == 0:
+        os.execvp("timeout", ["timeout", "--foreground", "20", "sh", "-c", command])
+
+    os.write(terminal, keys.encode())
+    screen = b""
+    try:
+        while shown := os.read(terminal, 4096):
+            screen += shown
+    except OSError:
+        pass  # On Linux, this is how a terminal ends.
+
+    os.waitpid(child, 0)
+    os.close(terminal)
+    return screen.decode()
+
+
+# Removes the file, so that it can't pass for a later run's.
+def take(name):
+    if not os.path.exists(name):
+        return None
+
+    with open(name) as file:
+        text = file.read()
+
+    os.remove(name)
+    return text
+
+
+def expect_angle(name, angle, case):
+    layout = take(name) or ""
+    assert layout.startswith(PLAN.replace("angle 16", f"angle {angle}")), f"{name}: {case}"
+
+
+# In a loop over plans, each is edited in turn.
+loop = 'ls east.plan west.plan | while read p; do "$PROGRAM" $p > $p.out; done'
+screen = at_terminal(loop, "14\n15\n")
+expect_angle("east.plan.out", 14, screen)
+expect_angle("west.plan.out", 15, screen)
