@@ -63,3 +63,33 @@ loop = 'ls east.plan west.plan | while read p; do "$PROGRAM" $p > $p.out; done'
 screen = at_terminal(loop, "14\n15\n")
 expect_angle("east.plan.out", 14, screen)
 expect_angle("west.plan.out", 15, screen)
+
+# Wherever the input comes from and the layout goes, the keys come from the terminal, and the input
+# is left for the next command. That holds for a job that starts in the background too.
+for source in ["cat editor | {}", "{} < editor"]:
+    for output in ["> out", "| cat > out", "> out 2> err"]:
+        for job in ["{}", "set -m; {} & sleep 0.5; fg"]:
+            command = job.format(source.format(f'( "$PROGRAM" east.plan {output}; cat > unread )'))
+            case = command + at_terminal(command, "15\n")
+            expect_angle("out", 15, case)
+            assert take("unread") == EDITOR, case
+
+# The same when the input is the plan, is empty, is closed or is the terminal itself.
+for command in [
+    'cat east.plan | "$PROGRAM" /dev/stdin > out',
+    '"$PROGRAM" east.plan < /dev/null > out',
+    '"$PROGRAM" east.plan <&- > out',
+    '"$PROGRAM" east.plan > out',
+]:
+    expect_angle("out", 15, command + at_terminal(command, "15\n"))
+
+# And when the layout goes to the terminal.
+screen = at_terminal('echo 14 | "$PROGRAM" east.plan', "15\n")
+assert "bearing 0 angle 15\r\n" in screen, screen
+
+# A program in a session of its own has no terminal, even if it prints on one. The editor then
+# shares its input.
+screen = at_terminal('echo 14 | setsid -w "$PROGRAM" east.plan > out', "15\n")
+expect_angle("out", 14, screen)
+screen = at_terminal('echo 14 | setsid -w "$PROGRAM" east.plan', "15\n")
+assert "bearing 0 angle 14\r\n" in screen, screen
