@@ -38,7 +38,7 @@ None.
 - Corrections aren't saved to a file, so they're lost if the terminal has closed, or to SIGKILL, a power cut or a second Ctrl-C before they're shown.
 - If the editor exits with an error, that draft isn't used. Anything that it saved is kept, and the message says where.
 - What the editor prints goes to the terminal, or to standard error if there's none, and never into the layout.
-- The editor shares the tool's standard input, so a line editor such as ed can't be typed at when that's a pipe.
+- The editor takes its keys from the terminal, and leaves the tool's standard input unread. With no terminal, it shares that input.
 - The final layout has the separation, then the winds, then the spectator lines, crowd areas and buildings, then the racks, in the plan's order. The plan's comments aren't copied.
 - A line ends at LF, CR LF or a lone CR. A comment can't have a vertical tab, a form feed, U+0085, U+2028 or U+2029, since some editors show what follows as a line of its own.
 - The name of a spectator line, a crowd area or a building can't have a comma, so that a forgotten name is noticed.

@@ -103,20 +103,29 @@ fn open_editor(text: Str) -> Text {
 
   // Otherwise `mortars PLAN > FILE` would send the editor's screen to that file. An editor that's a
   // window or a script needs no terminal.
-  terminal.take_over_output(() => run_editor(text)) catch terminal.NoTerminal(_) {
-    with Env = EditorToStderr {} { run_editor(text) }
+  terminal.take_over_output(() => {
+    with Env = RedirectedEditor { prefix: keys_from_terminal } { run_editor(text) }
+  }) catch terminal.NoTerminal(_) {
+    with Env = RedirectedEditor { prefix: output_to_stderr } { run_editor(text) }
   }
 }
 
-// Sends what the editor prints to standard error, and so keeps it out of the layout. The library
-// has no option for that, but it has `sh` run the editor's command.
-type EditorToStderr {}
+// This leaves our own input unread. `terminal.take_over_input` wouldn't in a job that starts in the
+// background. /dev/tty is tried first, since a program can print on a terminal that isn't its own.
+const keys_from_terminal: Literal = "[ ! -t 0 ] && (exec </dev/tty) 2>/dev/null && exec </dev/tty;"
 
-EditorToStderr is Env {
+// This keeps what the editor prints out of the layout.
+const output_to_stderr: Literal = "exec >&2;"
+
+// Redirects the editor's streams. The library has no option for that, but it has `sh` run the
+// editor's command, which can be given a prefix.
+type RedirectedEditor { prefix: Literal }
+
+RedirectedEditor is Env {
   fn get(self, name: Literal) -> Setting? {
     value = try Env.get(name)
     if name is not "VISUAL" | "EDITOR" or value.is_blank() { return value }
-    command: Setting = "exec >&2; {value}"
+    command: Setting = "{@prefix} {value}"
     command
   }
 
