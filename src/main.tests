@@ -837,3 +837,17 @@ test "a plan with no racks is refused" with scenarios {
     expect outcome == CommandResult { exit_code: 2, stderr }
   })
 }
+
+test "a second line for a rack, and one under a mistyped name, are quoted back" with scenarios {
+  mistyped = mended_d.replace("D", "d")
+  quotes = [
+    "'{unsafe_c.trim()}': rack C has more than one line",
+    "'{mended_c.trim()}': rack C has more than one line",
+    "'{mistyped.trim()}': rack d isn't one of the failing racks",
+  ]
+  with_replies([unsafe_c + mended_c + mistyped, mended_c + mended_d], (outcome, drafts) => {
+    expect outcome.stderr == quotes.map(quote => "mortars: ignored {quote}\n").join("")
+    expect drafts[1].contains(quotes.map(quote => "# Ignored: {quote}\n").join(""))
+    expect racks_in(drafts[1]) == unsafe_c + unsafe_d and outcome.exit_code == 0
+  })
+}
