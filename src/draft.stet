@@ -55,6 +55,10 @@ pub spec fn setups_for(name: Str, racks: [Rack]) -> [Setup] {
   racks.flat_map(rack => if rack.name == name { [rack.setup] } else { [] })
 }
 
+pub spec fn is_quoted(line: [u8], ignored: [Text]) -> Bool {
+  any explanation in ignored { explanation.bytes.starts_with("'" + line.trim() + "': ") }
+}
+
 // Each line stands alone, so that one slip doesn't cost the designer their other corrections.
 pub fn read(text: Str, failing: [Entry]) -> Corrections {
   // A correction is used exactly if it's for a failing rack, and is the only line for that rack.
@@ -62,6 +66,13 @@ pub fn read(text: Str, failing: [Entry]) -> Corrections {
     written = setups_for(name, racks_among(statements_in(text)))
     is_used = written.size == 1 and failing.any(entry => entry.rack.name == name)
     result.setups.get(name) == if is_used { some(written[0]) } else { none }
+  }
+
+  // The harm that must never happen: something that was typed is neither used nor quoted back.
+  claim every line in lines.lines_in(text) {
+    grammar.says_nothing(line)
+      or is_quoted(line, result.ignored)
+      or (grammar.statement_in(line) is some(:rack(rack)) and result.setups.has(rack.name))
   }
 
   open_names = Set.of(failing.map(entry => entry.rack.name))

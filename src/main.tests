@@ -851,3 +851,37 @@ test "a second line for a rack, and one under a mistyped name, are quoted back" 
     expect racks_in(drafts[1]) == unsafe_c + unsafe_d and outcome.exit_code == 0
   })
 }
+
+// What a draft's line may say. C and D are the failing racks, and A has passed.
+table Typed  | line: Str                                       | corrects: Str? {
+  for_c      | "rack C at 0,0 caliber 3 bearing 0 angle 0"     | "C"
+  again_c    | "rack  C at 0,1.50 caliber 3 bearing 9 angle 0" | "C"
+  for_d      | "rack D at 0,900 caliber 3 bearing 0 angle 0"   | "D"
+  for_passed | "rack A at 0,900 caliber 3 bearing 0 angle 0"   | none
+  misnamed   | "rack d at 0,900 caliber 3 bearing 0 angle 0"   | none
+  unreadable | "rack D at 0,9oo caliber 3 bearing 0 angle 0"   | none
+  for_site   | "separation 1"                                  | none
+  prose      | "move it back"                                  | none
+}
+
+// What stands between the quotation marks in each line that has this prefix.
+fn quoted_after(prefix: Str, text: Str) -> List<Text> {
+  text.lines().filter_map(line => Text((try line.strip_prefix("{prefix} '")).cut_text("': ").0))
+}
+
+test "each line that's saved is either used or quoted back" (typed: List<(Typed, u8?)>)
+    with scenarios {
+  var reply = "# A comment isn't quoted.\n\n", unused = List<Text>()
+  for (kind, note) in typed {
+    line = kind.line + if note is some(number) { " # try {number}" } else { "" }
+    reply += "{line}\n"
+    if kind.corrects is none or typed.count(other => other.0.corrects == kind.corrects) > 1 {
+      unused.push(line)
+    }
+  }
+
+  with_replies([reply], (outcome, drafts) => {
+    expect quoted_after("mortars: ignored", outcome.stderr).sorted() == unused.sorted()
+    expect quoted_after("# Ignored:", drafts.get(1) else "").sorted() == unused.sorted()
+  })
+}
