@@ -18,6 +18,7 @@ None.
 12. Racks are tilted only with `--tilt`, and only before the editor first opens. What the designer types is never tilted.
 13. No rack is tilted on a plan that has a spectator line with no crowd area of its name.
 14. Once a saved draft has been accepted, one SIGINT, SIGTERM or SIGHUP never ends the run without showing its corrections.
+15. Every ignored line of a saved draft is quoted back.
 
 ## Other rules
 - Numbers have at most two decimal places, and coordinates and the separation are at most 10,000,000 ft in size, which keeps the geometry exact. Any other number is refused, and never rounded.
@@ -33,7 +34,7 @@ None.
 - A signal doesn't interrupt the first check or the tilting. If they're still going 5 s later, which takes a huge plan, the run ends with no list of racks.
 - After that, a signalled run waits as long as it takes for standard error to be read, by rule 14. A second Ctrl-C ends it at once.
 - A correction may change a failing rack's position, caliber, bearing and angle. Deleting its line leaves it as it was. To add or drop a rack, edit the plan.
-- A draft's line is ignored, with a warning, if it can't be read, changes the site, such as by giving a crowd area or a wind, or names a rack that isn't failing. So are two lines for one rack. The other lines still count.
+- A draft's line is ignored if it can't be read, changes the site, such as by giving a crowd area or a wind, or names a rack that isn't failing. So are two lines for one rack. The other lines still count. The ignored ones are quoted in the draft's order, each with its reason, on standard error and in the next draft's comments.
 - A draft that changes no rack is reopened if one of its lines was ignored, unless it's the same text that was saved the time before.
 - Corrections aren't saved to a file, so they're lost if the terminal has closed, or to SIGKILL, a power cut or a second Ctrl-C before they're shown.
 - If the editor exits with an error, that draft isn't used. Anything that it saved is kept, and the message says where.

@@ -39,8 +39,8 @@ test "a passed rack, a new rack and the site can't be edited" {
   expect corrections.setups.is_empty()
   expect corrections.ignored == [
     "'separation 1': the site can't be changed here",
-    "rack A isn't one of the failing racks",
-    "rack Z isn't one of the failing racks",
+    "'{rack_a.trim()}': rack A isn't one of the failing racks",
+    "'{rack_a.replace("A", "Z").trim()}': rack Z isn't one of the failing racks",
   ]
 }
 
@@ -57,8 +57,9 @@ test "a draft can't add or change a wind" {
 }
 
 test "neither of two lines for one rack is used" {
-  expect read_sample(rack_b + rack_b.replace("0,200", "0,400"))
-    == Corrections { setups: Map(), ignored: ["rack B has more than one line"] }
+  both = [rack_b.trim(), "rack B at 0,400 caliber 3 bearing 0 angle 0"]
+  ignored = both.map(line => "'{line}': rack B has more than one line")
+  expect read_sample(both.join("\n")) == Corrections { setups: Map(), ignored }
 }
 
 test "a comment that ends in a lone CR doesn't hide the correction after it" {

@@ -165,7 +165,9 @@ test "racks are edited until they pass, and leave the draft once they do" with s
 test "a line for a rack that passed is ignored, with a warning" with scenarios {
   with_replies([mended_c + mended_d + safe_a.replace("0,300", "0,400")], (outcome, _) => {
     expect outcome.exit_code == 0 and racks_in(outcome.stdout) == mended_c + safe_a + mended_d
-    expect outcome.stderr == "mortars: ignored rack A isn't one of the failing racks\n"
+    expect outcome.stderr
+      == "mortars: ignored 'rack A at 0,400 caliber 3 bearing 0 angle 10':"
+        + " rack A isn't one of the failing racks\n"
   })
 }
 
@@ -725,7 +727,8 @@ test "what's typed in the editor isn't tilted, and a tilted rack can't be edited
   with_command_session("--tilt show", lines, replies, (outcome, drafts) => {
     expect drafts.map(text => racks_in(text)) == [unsafe_e, closer_e]
     expect outcome.exit_code == 0 and racks_in(outcome.stdout) == safe_a + tilted_d + mended_e
-    expect outcome.stderr == "mortars: ignored rack D isn't one of the failing racks\n"
+    expect outcome.stderr
+      == "mortars: ignored '{mended_d.trim()}': rack D isn't one of the failing racks\n"
     expect outcome.stdout.lines().last_items(3).map(row => row.cut_text("lawn  ").1)
       == ["as planned", "tilted from 0", "corrected"]
   })
