@@ -89,21 +89,25 @@ for corrected, passing, winds in [(1500, 0, 36), (20, 1500, 36), (1, 0, 54000), 
         for delay in [0, draw.randrange(500) / 1000]:
             expect_shown_at_once(site + planned, reply, delay, sent)
 
-# Or it may be for a reader, as with `2>&1 | less`, who comes back well after the signal. The racks
-# before X are more than the pipe holds.
+# Or it may be for a reader, as with `2>&1 | less`, who comes back well after the signal. These
+# racks are more than the pipe holds, whether they're in the layout or are quoted as ignored.
 others = "".join(rack(f"R{i}", 900) for i in range(50000))
 plan = "separation 50\nspectators lawn -600,0 600,0\n" + others + rack("X", 100)
-reply = rack("X", 950)
+correction = rack("X", 950)
+one_pipe = {"stdout": subprocess.PIPE, "stderr": subprocess.STDOUT}
 runs = [
-    (sent, start_and_correct(plan, reply, stdout=subprocess.PIPE, stderr=subprocess.STDOUT))
+    (sent, ignored, start_and_correct(plan, ignored + correction, **one_pipe))
     for sent in SIGNALS
+    for ignored in ["", others]
 ]
 time.sleep(1)
-for sent, process in runs:
+for sent, _, process in runs:
     process.send_signal(sent)
 
 time.sleep(7)
-for sent, process in runs:
+for sent, ignored, process in runs:
     output = process.communicate()[0]
-    assert reply in output, f"{sent.name}: a slow reader wasn't shown the correction"
+    assert correction in output, f"{sent.name}: a slow reader wasn't shown the correction"
+    quoted = output.count("mortars: ignored 'rack R")
+    assert quoted == ignored.count("\n"), f"{sent.name}: {quoted} ignored lines were quoted"
     assert process.returncode == -sent, f"{sent.name}: exit {process.returncode}"
