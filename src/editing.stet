@@ -73,7 +73,8 @@ pub fn correct_all(edit review: Review) {
     corrections = draft.read(saved, failing)
     ignored = corrections.ignored
     for explanation in ignored {
-      Log.line("mortars: ignored {system.unquoted_line(explanation)}")
+      // After a signal, the log would drop the lines that a slow reader hadn't taken.
+      io.print_error(system.unquoted_line("mortars: ignored {explanation}"))
     }
 
     recheck(edit review, corrections.setups)
