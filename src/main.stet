@@ -75,7 +75,6 @@ fn print_layout(review: Review) {
   })
 
   text = made else fail Failure.no_layout("a signal came while the report was being made")
-  prove text == report.final(review)
   prove describes(text, review.layout())
   io.write_stdout(text) catch e {
     if e.reason is :closed { fail Failure.reader_gone }

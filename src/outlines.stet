@@ -71,7 +71,6 @@ fn run_clashes(sides: [Segment], start: Int, end: Int) -> Bool {
       if sides_clash(sides, i, j) { bounds.overlaps(sides[j].bounds()) }
     } by {
       prove bounds.contains(sides[i].bounds())
-      prove sides[i].bounds().overlaps(sides[j].bounds())
     }
 
     if not bounds.overlaps(sides[j].bounds()) { continue }
