@@ -1,8 +1,6 @@
 import math { tau }
-import vectors { Vec3 }
 import extra/space/shapes
-
-fn at(x: Coordinate, y: Coordinate) -> Point { Point { x, y } }
+import ./helpers { at, vector }
 
 test "the nearest spot is beside the point, or else an end" {
   fence = Segment { from: at(0, 0), to: at(100, 0) }
@@ -26,12 +24,10 @@ test "the farthest corners don't overflow" {
   expect Segment { ..diagonal, to: diagonal.from }.distance(diagonal.to) == 29_698_484.80
 }
 
-fn Point.vector(self) -> Vec3<F64> { Vec3 { x: F64(@x), y: F64(@y), z: 0.0 } }
-
 test "distances agree with the library's, which uses floats" (segment: Segment, point: Point) {
-  from = segment.from.vector()
-  nearest = shapes.closest_point_on_segment(point.vector(), from, segment.to.vector())
-  lost = (nearest - point.vector()).length() - F64(segment.distance(point))
+  from = vector(segment.from)
+  nearest = shapes.closest_point_on_segment(vector(point), from, vector(segment.to))
+  lost = (nearest - vector(point)).length() - F64(segment.distance(point))
   expect -0.000001 < lost < 0.010001
 }
 
@@ -63,8 +59,8 @@ type Corners = List<(Small, Small)> where 3 <= it.size <= 8
 fn turns_around(corners: [Point], point: Point) -> F64 {
   var total = 0.0
   for i, corner in corners {
-    a = corner.vector() - point.vector()
-    b = corners[(i + 1) % corners.size].vector() - point.vector()
+    a = vector(corner) - vector(point)
+    b = vector(corners[(i + 1) % corners.size]) - vector(point)
     total += (a.x * b.y - a.y * b.x).atan2(a.x * b.x + a.y * b.y)
   }
 

@@ -4,6 +4,7 @@ import system
 import tasks
 import unix
 import server/scenarios { CommandResult, run_command, start_command }
+import ./helpers { upright }
 
 const site_lines =
   "separation 50\nspectators lawn -500,0 500,0\nbuilding barn 900,0 990,0 900,900\n"
@@ -457,30 +458,26 @@ test "a separation of 0 is refused, however it's written" with scenarios {
   })
 }
 
-fn upright(position: Str, caliber: Str = "3") -> Text {
-  "rack A1 at {position} caliber {caliber} bearing 0 angle 0\n"
-}
-
 test "a shortfall names the wind that it's worst in, unless that's calm" with scenarios {
   (site, rack, shortfall) = each(
     (
       "wind from 0 speed 10\nwind from 0 speed 15\n" + lawn_crowd,
-      upright("0,300"),
+      upright("A1", "0,300"),
       "50.00 ft short of clearing crowd area lawn in wind from 0 speed 15",
     ),
     (
       "wind from 180 speed 20\n" + lawn_crowd,
-      upright("0,250"),
+      upright("A1", "0,250"),
       "10.00 ft short of clearing crowd area lawn",
     ),
     (
       "wind from 270 speed 60\n{lawn_crowd}building shed 110,1180 130,1180 130,1200 110,1200\n",
-      upright("0,1000", caliber: "2"),
+      upright("A1", "0,1000", caliber: "2"),
       "10.00 ft short of clearing building shed in wind from 270 speed 60",
     ),
     (
       "wind from any speed 55\nwind from 0 speed 60\n" + lawn_crowd,
-      upright("0,300"),
+      upright("A1", "0,300"),
       "260.00 ft short of clearing crowd area lawn in wind from any speed 55",
     ),
   )
@@ -491,10 +488,14 @@ test "a shortfall names the wind that it's worst in, unless that's calm" with sc
 }
 
 test "a bad wind is refused with its line" with scenarios {
-  with_plan("separation 50\n{lawn_line}wind from 90 speed 60.01\n" + upright("0,2000"), outcome => {
-    stderr = "mortars: line 3: '60.01' isn't a speed from 0 to 60, with at most 2 decimal places\n"
-    expect outcome == CommandResult { exit_code: 2, stderr }
-  })
+  with_plan(
+    "separation 50\n{lawn_line}wind from 90 speed 60.01\n" + upright("A1", "0,2000"),
+    outcome => {
+      stderr =
+        "mortars: line 3: '60.01' isn't a speed from 0 to 60, with at most 2 decimal places\n"
+      expect outcome == CommandResult { exit_code: 2, stderr }
+    },
+  )
 }
 
 test "a corrected rack is checked in the plan's winds, whatever the draft says" with scenarios {
@@ -543,7 +544,7 @@ test "the report gives each rack's worst wind and its wind limit" with scenarios
 test "a wind that blows away, or not at all, changes no figure but adds the columns"
     with scenarios {
   wind = each("wind from 200 speed 17", "wind from any speed 0", "wind from 10 speed 0")
-  layout = "separation 50\n{wind}\nspectators rope -600,0 600,0\n" + upright("0,260")
+  layout = "separation 50\n{wind}\nspectators rope -600,0 600,0\n" + upright("A1", "0,260")
   report = """
     # Every rack passes, with a clearance of at least 50 ft.
     # No crowd area is given, so a rack behind a spectator line isn't noticed.
@@ -557,7 +558,7 @@ test "a wind that blows away, or not at all, changes no figure but adds the colu
 
 test "of two winds that are as bad, the report names the earlier" with scenarios {
   layout = "separation 50\nwind from any speed 10\nwind from 360 speed 10\n{lawn_crowd}"
-    + upright("0,320")
+    + upright("A1", "0,320")
     + "rack A2 at 900,400 caliber 5 bearing 0 angle 0\n"
   report = """
     # Every rack passes, with a clearance of at least 50 ft.

@@ -1,5 +1,6 @@
 import ./fallout { PlanCoordinate }
 import ./geometry { Feet }
+import ./helpers { rack, upright }
 import ./site { Separation }
 
 // One rack at the origin, whose circle is centered 105 ft north of it and has a radius of 210 ft.
@@ -52,38 +53,33 @@ test "a tie for nearest goes to the earliest in the plan, with its own worst win
 
 test "a tilted rack is reported at its new angle, with the planned one as its status" {
   (written, printed) = each(("0", "0"), ("2.00", "2"), ("2.50", "2.5"), ("3.25", "3.25"))
-  rack = "rack A at 0,200 caliber 3 bearing 0 angle"
+  rack_line = "rack A at 0,200 caliber 3 bearing 0 angle"
   site = "separation 50\nspectators lawn -9,0 9,0\ncrowd lawn -9,0 9,0 0,-9\n"
-  var review = Review(plan.parse("{site}{rack} {written}"))
+  var review = Review(plan.parse("{site}{rack_line} {written}"))
   review.tilt()
   last_row = final(review).lines().last() else panic("there's a row")
   expect last_row.words().list().join(" ")
     == "# A 0.00,263.00 210.00 53.00 spectator line lawn tilted from {printed}"
-  expect unfinished(review) == "# Corrected and passing, but not saved in the plan:\n\n{rack} 6\n\n"
+  expect unfinished(review)
+    == "# Corrected and passing, but not saved in the plan:\n\n{rack_line} 6\n\n"
 }
-
-fn upright(name: Str, north: Int) -> Text {
-  "rack {name} at 0,{north} caliber 3 bearing 0 angle 0\n"
-}
-
-fn north_by(y: PlanCoordinate) -> Setup { Setup { x: 0, y, caliber: :three, bearing: 0, angle: 0 } }
 
 test "a correction that wasn't checked is listed as such, in place of the rack's old line" {
-  racks = ["A", "B", "C", "D"].map(name => upright(name, 200)).join("")
+  racks = ["A", "B", "C", "D"].map(name => upright(name, "0,200")).join("")
   var review = Review(plan.parse("separation 50\nspectators lawn -9,0 9,0\n{racks}"))
-  review.correct(Map.of_pairs([("A", north_by(300))]))
-  expect unfinished(review, Map.of_pairs([("B", north_by(200)), ("C", north_by(400))])) == """
+  review.correct(Map.of_pairs([("A", rack(0, 300))]))
+  expect unfinished(review, Map.of_pairs([("B", rack(0, 200)), ("C", rack(0, 400))])) == """
     # Corrected and passing, but not saved in the plan:
 
-    {upright("A", 300)}
+    {upright("A", "0,300")}
     # Corrected, but not checked, and not saved in the plan:
 
-    {upright("C", 400)}
+    {upright("C", "0,400")}
     # Failing:
 
     # 60.00 ft short of clearing spectator line lawn
-    {upright("B", 200)}
+    {upright("B", "0,200")}
     # 60.00 ft short of clearing spectator line lawn
-    {upright("D", 200)}
+    {upright("D", "0,200")}
     """
 }

@@ -1,3 +1,4 @@
+import ./helpers { rack }
 import ./plan
 
 // A passes, and B and C are 60 ft short.
@@ -12,34 +13,30 @@ fn sample() -> Review {
     """))
 }
 
-fn north_by(y: fallout.PlanCoordinate) -> Setup {
-  Setup { x: 0, y, caliber: :three, bearing: 0, angle: 0 }
-}
-
 test "corrected racks are checked again" {
   var review = sample()
-  review.correct(Map.of_pairs([("B", north_by(260)), ("C", north_by(250))]))
+  review.correct(Map.of_pairs([("B", rack(0, 260)), ("C", rack(0, 250))]))
   expect review.entries.map(entry => entry.status) == [:as_planned, :corrected, :corrected]
   expect review.failing().map(entry => entry.faults)
     == [[:too_close(:spectators, "lawn", 10, none)]]
 
-  review.correct(Map.of_pairs([("B", north_by(0)), ("C", north_by(400))]))
+  review.correct(Map.of_pairs([("B", rack(0, 0)), ("C", rack(0, 400))]))
   expect review.all_pass()
-  expect review.layout().racks.map(rack => rack.setup.y) == [300, 260, 400]
+  expect review.layout().racks.map(placed => placed.setup.y) == [300, 260, 400]
 }
 
 test "a rack that passed, an unknown rack and an unchanged one are left alone" (setup: Setup) {
   var review = sample()
-  review.correct(Map.of_pairs([("A", setup), ("Z", setup), ("B", north_by(200))]))
+  review.correct(Map.of_pairs([("A", setup), ("Z", setup), ("B", rack(0, 200))]))
   expect review == sample()
 }
 
 test "only a failing rack that an angle can mend is tilted" {
   var review = sample()
-  review.correct(Map.of_pairs([("C", north_by(0))]))
+  review.correct(Map.of_pairs([("C", rack(0, 0))]))
   before = review.entries
   review.tilt()
-  tilted = Rack { name: "B", setup: Setup { ..north_by(200), angle: 6 } }
+  tilted = Rack { name: "B", setup: Setup { ..rack(0, 200), angle: 6 } }
   expect review.entries
     == [before[0], Entry { rack: tilted, faults: [], status: :tilted(0) }, before[2]]
 }

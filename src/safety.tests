@@ -1,11 +1,10 @@
 import ./calibers { AimAngle, Caliber }
 import ./fallout { Bearing, PlanCoordinate }
-import ./geometry { Coordinate, Point }
+import ./geometry { Point }
+import ./helpers { at, rack }
 import ./plan
 import ./statements
 import ./winds { Mph, Speed }
-
-fn at(x: Coordinate, y: Coordinate) -> Point { Point { x, y } }
 
 fn site_with(kind: Kind, points: List<Point>) -> Site {
   require points.size >= kind.min_points
@@ -14,11 +13,6 @@ fn site_with(kind: Kind, points: List<Point>) -> Site {
 }
 
 fn lawn() -> Site { site_with(:spectators, [at(-1000, 0), at(1000, 0)]) }
-
-// Its circle has a radius of 210 ft, and shifts 10.5 ft for each degree.
-fn rack(x: PlanCoordinate, y: PlanCoordinate, bearing: Bearing = 0, angle: AimAngle = 0) -> Setup {
-  Setup { x, y, caliber: :three, bearing, angle }
-}
 
 test "exactly the separation passes, and any less fails" {
   expect faults(rack(0, 260), lawn()) == []

@@ -2,9 +2,7 @@ import random
 import vectors { Vec3 }
 import extra/space/shapes
 import ./calibers { Degrees }
-import ./geometry { Coordinate }
-
-fn at(x: Coordinate, y: Coordinate) -> Point { Point { x, y } }
+import ./helpers { at, vector }
 
 // Its length is 6 ft for each mph.
 fn three_inch(start: Point, from: Bearing?, speed: Speed) -> Course {
@@ -87,8 +85,6 @@ test "the farthest corners don't overflow" {
   expect course.distance(Segment { from: corner, to: corner }) == 29_698_484.80
 }
 
-fn Point.vector(self) -> Vec3<F64> { Vec3 { x: F64(@x), y: F64(@y), z: 0.0 } }
-
 // The distance along a course falls and then rises, so a search by thirds finds its least.
 fn searched_distance(start: Point, from: Bearing, feet: F64, edge: Segment) -> F64 {
   radians = F64(from).to_radians()
@@ -96,19 +92,19 @@ fn searched_distance(start: Point, from: Bearing, feet: F64, edge: Segment) -> F
   var low = 0.0, high = feet
   for _ in 0..100 {
     third = (high - low) / 3.0
-    if float_distance(start.vector() + step * (low + third), edge)
-        < float_distance(start.vector() + step * (high - third), edge) {
+    if float_distance(vector(start) + step * (low + third), edge)
+        < float_distance(vector(start) + step * (high - third), edge) {
       high -= third
     } else {
       low += third
     }
   }
 
-  float_distance(start.vector() + step * low, edge)
+  float_distance(vector(start) + step * low, edge)
 }
 
 fn float_distance(spot: Vec3<F64>, edge: Segment) -> F64 {
-  (shapes.closest_point_on_segment(spot, edge.from.vector(), edge.to.vector()) - spot).length()
+  (shapes.closest_point_on_segment(spot, vector(edge.from), vector(edge.to)) - spot).length()
 }
 
 fn expect_same_as_search(
