@@ -13,10 +13,6 @@ const safe_a = "rack A at 0,300 caliber 3 bearing 0 angle 10\n"
 const safe_b = "rack B at 600,500 caliber 2 bearing 90 angle 0\n"
 const unsafe_c = "rack C at 0,500 caliber 4 bearing 180 angle 16\n"
 
-fn with_racks(racks: Str, scene: fn()) {
-  scenarios.run(main, autostart: false, files: [("show", site_lines + racks)], scene)
-}
-
 test "a layout that passes is printed with its report" with scenarios {
   report = """
     # Every rack passes, with a clearance of at least 50 ft.
@@ -25,14 +21,14 @@ test "a layout that passes is printed with its report" with scenarios {
     # A        0.00,405.00  210.00     195.00  spectator line lawn  as planned
     # B      600.00,500.00  140.00     160.00  building barn        as planned
     """
-  with_racks(safe_a + safe_b, () => {
+  with_plan(site_lines + safe_a + safe_b, () => {
     expect run_command("show")
       == CommandResult { stdout: "{site_lines}{safe_a}{safe_b}\n{report}\n" }
   })
 }
 
 test "the output is a plan that passes again" with scenarios {
-  with_racks(each(safe_a, safe_a + safe_b), () => {
+  with_plan(site_lines + each(safe_a, safe_a + safe_b), () => {
     first = run_command("show")
     scenarios.write_file("final", first.stdout)
     expect first.exit_code == 0 and run_command("final") == first
@@ -49,21 +45,21 @@ test "without an editor, failing racks are written out with their shortfalls" wi
     mortars: no final layout: neither VISUAL nor EDITOR names an editor to correct racks in
 
     """
-  with_racks(safe_a + unsafe_c, () => {
+  with_plan(site_lines + safe_a + unsafe_c, () => {
     expect run_command("show") == CommandResult { exit_code: 1, stderr }
   })
 }
 
 test "a rack after a comment that ends in a lone CR is checked" with scenarios {
   unsafe_b = "rack B at 0,0 caliber 3 bearing 0 angle 0\n"
-  with_racks("rack A at 0,900 caliber 3 bearing 0 angle 0 # ok\r{unsafe_b}", () => {
+  with_plan(site_lines + "rack A at 0,900 caliber 3 bearing 0 angle 0 # ok\r{unsafe_b}", () => {
     outcome = run_command("show")
     expect outcome.exit_code == 1 and outcome.stdout == "" and racks_in(outcome.stderr) == unsafe_b
   })
 }
 
 test "a plan that's missing or wrong is refused" with scenarios {
-  with_racks(safe_a + safe_a, () => {
+  with_plan(site_lines + safe_a + safe_a, () => {
     expect run_command("x")
       == CommandResult { exit_code: 2, stderr: "mortars: \"x\": no such file or folder\n" }
     expect run_command("show")
@@ -73,7 +69,7 @@ test "a plan that's missing or wrong is refused" with scenarios {
 }
 
 test "a reader that goes away ends the tool with 141" with scenarios {
-  with_racks(safe_a, () => {
+  with_plan(site_lines + safe_a, () => {
     process = start_command("show")
     process.close_output()
     expect process.wait_for_exit(1m) == 141
@@ -81,6 +77,7 @@ test "a reader that goes away ends the tool with 141" with scenarios {
 }
 
 const unsafe_d = "rack D at 100,200 caliber 3 bearing 0 angle 0\n"
+const c_and_d_fail = site_lines + unsafe_c + safe_a + unsafe_d
 const mended_c = "rack C at 0,500 caliber 4 bearing 0 angle 15\n"
 const mended_d = "rack D at 100,260 caliber 3 bearing 0 angle 0\n"
 
@@ -110,42 +107,34 @@ fn print_as_in_shell(text: Str) {
   }
 }
 
-// Checks a plan in which A passes and C and D fail. The scene is given the result, and the drafts
-// that the editor was shown.
-fn with_replies(replies: [Text], scene: fn(CommandResult, [Text])) {
-  with_session(unsafe_c + safe_a + unsafe_d, replies, scene)
+// Runs the scene on a machine whose file `show` has this plan, with no editor set.
+fn with_plan(text: Str, scene: fn()) {
+  scenarios.run(main, autostart: false, files: [("show", text)], scene)
 }
 
-fn with_session(racks: Str, replies: [Text], scene: fn(CommandResult, [Text])) {
-  with_command_session("show", racks, replies, scene)
-}
-
-fn with_command_session(line: Str, racks: Str, replies: [Text], scene: fn(CommandResult, [Text])) {
-  with_editor(racks, replies, () => {
-    outcome = run_command(line)
-    var drafts = List<Text>()
-    while scenarios.read_file("draft-{drafts.size}") is some(text) { drafts.push(text) }
-    scene(outcome, drafts)
-  })
-}
-
-// Leaves it to the scene to run the tool on `show`, which mustn't change.
-fn with_editor(racks: Str, replies: [Text], scene: fn()) {
-  show = site_lines + racks
+// The same, with an editor that saves one of the replies in each round. The plan mustn't change.
+fn with_editor(text: Str, replies: [Text], scene: fn()) {
   scenarios.run(
     main,
     autostart: false,
     settings: ["EDITOR=edit"],
     other_programs: _ => fake_editor() catch e { panic("{e}") },
     () => {
-      scenarios.write_file("show", show)
+      scenarios.write_file("show", text)
       scenarios.write_file("/tmp/other", "")
       for round, reply in replies { scenarios.write_file("reply-{round}", reply) }
 
       scene()
-      expect scenarios.read_file("show") == show
+      expect scenarios.read_file("show") == text
     },
   )
+}
+
+// The drafts that the editor has been given so far.
+fn drafts_shown() -> List<Text> {
+  var drafts = List<Text>()
+  while scenarios.read_file("draft-{drafts.size}") is some(text) { drafts.push(text) }
+  drafts
 }
 
 fn racks_in(text: Str) -> Text {
@@ -154,7 +143,9 @@ fn racks_in(text: Str) -> Text {
 
 test "racks are edited until they pass, and leave the draft once they do" with scenarios {
   closer_d = unsafe_d.replace("100,200", "100,250")
-  with_replies([mended_c + closer_d, mended_d], (outcome, drafts) => {
+  with_editor(c_and_d_fail, [mended_c + closer_d, mended_d], () => {
+    outcome = run_command("show")
+    drafts = drafts_shown()
     expect drafts.map(text => racks_in(text)) == [unsafe_c + unsafe_d, closer_d]
     expect drafts[1].contains("# 10.00 ft short of clearing spectator line lawn\n")
     expect outcome.exit_code == 0 and outcome.stderr == ""
@@ -164,7 +155,8 @@ test "racks are edited until they pass, and leave the draft once they do" with s
 }
 
 test "a line for a rack that passed is ignored, with a warning" with scenarios {
-  with_replies([mended_c + mended_d + safe_a.replace("0,300", "0,400")], (outcome, _) => {
+  with_editor(c_and_d_fail, [mended_c + mended_d + safe_a.replace("0,300", "0,400")], () => {
+    outcome = run_command("show")
     expect outcome.exit_code == 0 and racks_in(outcome.stdout) == mended_c + safe_a + mended_d
     expect outcome.stderr
       == "mortars: ignored 'rack A at 0,400 caliber 3 bearing 0 angle 10':"
@@ -173,7 +165,9 @@ test "a line for a rack that passed is ignored, with a warning" with scenarios {
 }
 
 test "a slip or a deleted line brings the rack back" with scenarios {
-  with_replies(["rack C at 0,500\n", mended_c + mended_d], (outcome, drafts) => {
+  with_editor(c_and_d_fail, ["rack C at 0,500\n", mended_c + mended_d], () => {
+    outcome = run_command("show")
+    drafts = drafts_shown()
     expect drafts.size == 2 and racks_in(drafts[1]) == unsafe_c + unsafe_d
     expect drafts[1].contains("# Ignored: 'rack C at 0,500': expected 'rack NAME at")
     expect outcome.exit_code == 0
@@ -192,19 +186,21 @@ test "giving up prints no layout, but shows the corrections so far" with scenari
     mortars: no final layout: no rack was changed in the editor
 
     """
-  with_replies([mended_c, each("", unsafe_d)], (outcome, _) => {
-    expect outcome == CommandResult { exit_code: 1, stderr }
+  with_editor(c_and_d_fail, [mended_c, each("", unsafe_d)], () => {
+    expect run_command("show") == CommandResult { exit_code: 1, stderr }
   })
 }
 
 test "an editor that keeps saving the same text is given up on" with scenarios {
-  with_replies(List.filled(5, mended_c + unsafe_d), (outcome, drafts) => {
-    expect outcome.exit_code == 1 and outcome.stdout == "" and drafts.size == 2
+  with_editor(c_and_d_fail, List.filled(5, mended_c + unsafe_d), () => {
+    outcome = run_command("show")
+    expect outcome.exit_code == 1 and outcome.stdout == "" and drafts_shown().size == 2
   })
 }
 
 test "an editor that fails ends the run" with scenarios {
-  with_replies([], (outcome, _) => {
+  with_editor(c_and_d_fail, [], () => {
+    outcome = run_command("show")
     expect outcome.exit_code == 1 and outcome.stdout == ""
     expect outcome.stderr.ends_with("the editor didn't start, or exited with an error\n")
   })
@@ -212,7 +208,8 @@ test "an editor that fails ends the run" with scenarios {
 
 test "what an editor saved before it failed is kept, but not used" with scenarios {
   reply = "{mended_c}{mended_d}# abort\n"
-  with_replies([reply], (outcome, _) => {
+  with_editor(c_and_d_fail, [reply], () => {
+    outcome = run_command("show")
     expect outcome.exit_code == 1 and outcome.stdout == ""
     (_, some(path)) = outcome.stderr.cut_text("what it saved is in ") else panic("no path is given")
     expect scenarios.read_file(path.trim()) == reply
@@ -237,7 +234,7 @@ test "the output is the layout or nothing, whatever the editor prints" (
   rounds: Rounds,
 ) with scenarios {
   replies: List<Text> = [mended_c, mended_d]
-  with_editor(unsafe_c + unsafe_d, replies[..rounds], () => {
+  with_editor(site_lines + unsafe_c + unsafe_d, replies[..rounds], () => {
     scenarios.write_file("chatter", chatter)
     process = start_command("show", has_piped_output: true, has_terminal: has_terminal)
     is_mended = rounds == replies.size
@@ -262,7 +259,7 @@ const mended_e = "rack E at 0,190 caliber 2 bearing 0 angle 0\n"
 test "however a run ends, the corrections so far are shown" with scenarios {
   ending = each(Ending.all)
   replies: List<Text> = [mended_c, mended_d, ending.last_reply]
-  with_editor(unsafe_c + safe_a + unsafe_d + unsafe_e, replies, () => {
+  with_editor(site_lines + unsafe_c + safe_a + unsafe_d + unsafe_e, replies, () => {
     process = start_command("show", has_piped_output: true, has_terminal: each(false, true))
     if ending is :reader_gone { process.close_output() }
     if ending.signal is some(signal) {
@@ -340,8 +337,9 @@ test "a whole session agrees with a plain model" (
   texts = List.filled_by(replies.size, round => reply_text(round, replies[round]))
   command = if tilts { "--tilt show" } else { "show" }
   lines = all_placed(planned) + if tilts { lawn_crowd } else { "" }
-  with_command_session(command, lines, texts, (outcome, drafts) => {
-    expect drafts.map(text => racks_in(text)) == shown
+  with_editor(site_lines + lines, texts, () => {
+    outcome = run_command(command)
+    expect drafts_shown().map(text => racks_in(text)) == shown
     if racks.all(rack => rack.passes) {
       expect outcome.exit_code == 0 and outcome.stdout.starts_with(site_lines)
       expect racks_in(outcome.stdout) == all_placed(racks)
@@ -351,19 +349,13 @@ test "a whole session agrees with a plain model" (
   })
 }
 
-// Runs the tool on a whole plan, with no editor set.
-fn with_plan(text: Str, scene: fn(CommandResult)) { with_command("show", text, scene) }
-
-fn with_command(line: Str, text: Str, scene: fn(CommandResult)) {
-  scenarios.run(main, autostart: false, files: [("show", text)], () => scene(run_command(line)))
-}
-
 const lawn_line = "spectators lawn -600,0 600,0\n"
 const lawn_crowd = "crowd lawn -600,0 600,0 600,-800 -600,-800\n"
 const behind_line = "rack A1 at 0,-50 caliber 3 bearing 180 angle 20\n"
 
 test "a rack that fires into a crowd area fails" with scenarios {
-  with_plan("separation 50\n" + lawn_line + lawn_crowd + behind_line, outcome => {
+  with_plan("separation 50\n" + lawn_line + lawn_crowd + behind_line, () => {
+    outcome = run_command("show")
     expect outcome.exit_code == 1 and outcome.stdout == ""
     expect outcome.stderr.starts_with(
       "# Failing:\n\n# 520.00 ft short of clearing crowd area lawn\n{behind_line}"
@@ -383,8 +375,8 @@ test "a crowd area needs no spectator line, and is named in the report" with sce
     # A1         0.00,260.00  210.00      50.00  crowd area lawn  as planned
     # B1    -1040.00,-400.00  280.00     160.00  crowd area lawn  as planned
     """
-  with_plan(layout, outcome => {
-    expect outcome == CommandResult { stdout: "{layout}\n{report}\n" }
+  with_plan(layout, () => {
+    expect run_command("show") == CommandResult { stdout: "{layout}\n{report}\n" }
   })
 }
 
@@ -397,8 +389,8 @@ test "with no crowd area a rack behind the line passes, and the report warns of 
     # rack  fallout center  radius  clearance  nearest              status
     # A1      0.00,-260.00  210.00      50.00  spectator line lawn  as planned
     """
-  with_plan(layout, outcome => {
-    expect outcome == CommandResult { stdout: "{layout}\n{report}\n" }
+  with_plan(layout, () => {
+    expect run_command("show") == CommandResult { stdout: "{layout}\n{report}\n" }
   })
 }
 
@@ -412,7 +404,8 @@ test "an outline that crosses, touches or doubles back on itself is refused" wit
     ("crowd lawn 0,0 400,0 400,-400 200,0 0,-400\n", "200,900", 2),
     (lawn_line + "building shed 0,900 100,900 200,900\n", "0,400", 3),
   )
-  with_plan("separation 50\n{site}rack A1 at {rack} caliber 3 bearing 0 angle 0\n", outcome => {
+  with_plan("separation 50\n{site}rack A1 at {rack} caliber 3 bearing 0 angle 0\n", () => {
+    outcome = run_command("show")
     expect outcome.exit_code == 2 and outcome.stdout == ""
     expect outcome.stderr.starts_with("mortars: line {line_number}: ")
     expect outcome.stderr.contains("outline")
@@ -436,23 +429,25 @@ test "a plan may have concave and closed outlines, and a line that crosses itsel
     # A2    1270.00,600.00  140.00      90.00  crowd area pier      as planned
     # A3    700.00,1275.00  175.00      78.73  spectator line rope  as planned
     """
-  with_plan(layout, outcome => {
-    expect outcome == CommandResult { stdout: "{layout}\n\n{report}\n" }
+  with_plan(layout, () => {
+    expect run_command("show") == CommandResult { stdout: "{layout}\n\n{report}\n" }
   })
 }
 
 test "a bad outline is refused before any editor opens" with scenarios {
-  with_session(unsafe_c + "crowd lawn 0,0 9,0 0,9 9,9\n", [mended_c], (outcome, drafts) => {
+  with_editor(site_lines + unsafe_c + "crowd lawn 0,0 9,0 0,9 9,9\n", [mended_c], () => {
+    outcome = run_command("show")
     stderr = "mortars: line 5: the outline of crowd area lawn needs 3 or more different corners, in"
       + " order, and can't cross, touch or double back on itself\n"
-    expect outcome == CommandResult { exit_code: 2, stderr } and drafts.is_empty()
+    expect outcome == CommandResult { exit_code: 2, stderr } and drafts_shown().is_empty()
   })
 }
 
 test "a separation of 0 is refused, however it's written" with scenarios {
   zero = each("0", "0.0", "0.00", "00", "-0", "+0", "0.000", ".0", "0e0")
   on_line = "rack A1 at 0,0 caliber 3 bearing 0 angle 20\n"
-  with_plan("separation {zero}\n" + lawn_line + on_line, outcome => {
+  with_plan("separation {zero}\n" + lawn_line + on_line, () => {
+    outcome = run_command("show")
     expect outcome.exit_code == 2 and outcome.stdout == ""
     expect outcome.stderr.starts_with("mortars: line 1: ")
   })
@@ -481,38 +476,34 @@ test "a shortfall names the wind that it's worst in, unless that's calm" with sc
       "260.00 ft short of clearing crowd area lawn in wind from any speed 55",
     ),
   )
-  with_plan("separation 50\n" + site + rack, outcome => {
+  with_plan("separation 50\n" + site + rack, () => {
+    outcome = run_command("show")
     expect outcome.exit_code == 1 and outcome.stdout == ""
     expect outcome.stderr.starts_with("# Failing:\n\n# {shortfall}\n{rack}")
   })
 }
 
 test "a bad wind is refused with its line" with scenarios {
-  with_plan(
-    "separation 50\n{lawn_line}wind from 90 speed 60.01\n" + upright("A1", "0,2000"),
-    outcome => {
-      stderr =
-        "mortars: line 3: '60.01' isn't a speed from 0 to 60, with at most 2 decimal places\n"
-      expect outcome == CommandResult { exit_code: 2, stderr }
-    },
-  )
+  stderr = "mortars: line 3: '60.01' isn't a speed from 0 to 60, with at most 2 decimal places\n"
+  text = "separation 50\n{lawn_line}wind from 90 speed 60.01\n" + upright("A1", "0,2000")
+  with_plan(text, () => {
+    expect run_command("show") == CommandResult { exit_code: 2, stderr }
+  })
 }
 
 test "a corrected rack is checked in the plan's winds, whatever the draft says" with scenarios {
   gust = "wind from 0 speed 5\n"
   farther_d = mended_d.replace("260", "290")
-  with_session(
-    unsafe_d + gust,
-    ["wind from 0 speed 0\n{mended_d}", farther_d],
-    (outcome, drafts) => {
-      expect drafts.map(text => racks_in(text)) == [unsafe_d, mended_d]
-      expect drafts[1].contains(
-        "# 30.00 ft short of clearing spectator line lawn in wind from 0 speed 5\n"
-      )
-      expect outcome.exit_code == 0 and racks_in(outcome.stdout) == farther_d
-      expect outcome.stdout.starts_with("separation 50\n{gust}spectators")
-    },
-  )
+  with_editor(site_lines + unsafe_d + gust, ["wind from 0 speed 0\n{mended_d}", farther_d], () => {
+    outcome = run_command("show")
+    drafts = drafts_shown()
+    expect drafts.map(text => racks_in(text)) == [unsafe_d, mended_d]
+    expect drafts[1].contains(
+      "# 30.00 ft short of clearing spectator line lawn in wind from 0 speed 5\n"
+    )
+    expect outcome.exit_code == 0 and racks_in(outcome.stdout) == farther_d
+    expect outcome.stdout.starts_with("separation 50\n{gust}spectators")
+  })
 }
 
 test "the report gives each rack's worst wind and its wind limit" with scenarios {
@@ -536,8 +527,8 @@ test "the report gives each rack's worst wind and its wind limit" with scenarios
     + "wind from 270 speed 12.50  # after dark\n"
   layout =
     "separation 50\nwind from 0 speed 15\nwind from 270 speed 12.5\n{lawn_crowd}{hall}{racks}"
-  with_plan(text, outcome => {
-    expect outcome == CommandResult { stdout: "{layout}\n{report}\n" }
+  with_plan(text, () => {
+    expect run_command("show") == CommandResult { stdout: "{layout}\n{report}\n" }
   })
 }
 
@@ -551,8 +542,8 @@ test "a wind that blows away, or not at all, changes no figure but adds the colu
     # rack  fallout center  radius  clearance  nearest              worst wind  wind limit  status
     # A1       0.00,260.00  210.00      50.00  spectator line rope  calm             0 mph  as planned
     """
-  with_plan(layout, outcome => {
-    expect outcome == CommandResult { stdout: "{layout}\n{report}\n" }
+  with_plan(layout, () => {
+    expect run_command("show") == CommandResult { stdout: "{layout}\n{report}\n" }
   })
 }
 
@@ -566,8 +557,8 @@ test "of two winds that are as bad, the report names the earlier" with scenarios
     # A1       0.00,320.00  210.00      50.00  crowd area lawn  from any speed 10      10 mph  as planned
     # A2     900.00,400.00  350.00      50.00  crowd area lawn  from any speed 10      10 mph  as planned
     """
-  with_plan(layout, outcome => {
-    expect outcome == CommandResult { stdout: "{layout}\n{report}\n" }
+  with_plan(layout, () => {
+    expect run_command("show") == CommandResult { stdout: "{layout}\n{report}\n" }
   })
 }
 
@@ -577,8 +568,9 @@ const wide_lawn = "crowd lawn -3000,0 3000,0 3000,-400 -3000,-400\n"
 fn expect_tilting(site: Str, planned: Str, tilted: Str, rows: Str) {
   top = "separation 50\n{site}"
   verdict = "# Every rack passes, with a clearance of at least 50 ft."
-  with_command(each("--tilt show", "show --tilt"), top + planned, outcome => {
-    expect outcome == CommandResult { stdout: "{top}{tilted}\n\n{verdict}\n{rows}\n" }
+  with_plan(top + planned, () => {
+    expect run_command(each("--tilt show", "show --tilt"))
+      == CommandResult { stdout: "{top}{tilted}\n\n{verdict}\n{rows}\n" }
   })
 }
 
@@ -695,14 +687,15 @@ test "a run that ends without a layout lists the tilted racks as corrected" with
     mortars: no final layout: neither VISUAL nor EDITOR names an editor to correct racks in
 
     """
-  with_command("--tilt show", "separation 50\n" + wide_lawn + low_a1 + sideways, outcome => {
-    expect outcome == CommandResult { exit_code: 1, stderr }
+  with_plan("separation 50\n" + wide_lawn + low_a1 + sideways, () => {
+    expect run_command("--tilt show") == CommandResult { exit_code: 1, stderr }
   })
 }
 
 test "without --tilt, no rack is tilted" with scenarios {
   passing = "rack A2 at 100,300 caliber 3 bearing 0 angle 2.5\n"
-  with_plan("separation 50\n" + wide_lawn + low_a1 + passing, outcome => {
+  with_plan("separation 50\n" + wide_lawn + low_a1 + passing, () => {
+    outcome = run_command("show")
     expect outcome.exit_code == 1 and outcome.stdout == ""
     expect outcome.stderr.starts_with(
       "# Failing:\n\n# 39.00 ft short of clearing crowd area lawn\n{low_a1}"
@@ -714,8 +707,9 @@ const tilted_d = "rack D at 100,200 caliber 3 bearing 0 angle 6\n"
 
 test "the editor isn't opened if tilting leaves no rack failing" with scenarios {
   lines = lawn_crowd + unsafe_c + unsafe_d
-  with_command_session("--tilt show", lines, [mended_d], (outcome, drafts) => {
-    expect outcome.exit_code == 0 and outcome.stderr == "" and drafts.is_empty()
+  with_editor(site_lines + lines, [mended_d], () => {
+    outcome = run_command("--tilt show")
+    expect outcome.exit_code == 0 and outcome.stderr == "" and drafts_shown().is_empty()
     expect racks_in(outcome.stdout) == unsafe_c.replace("angle 16", "angle 12") + tilted_d
   })
 }
@@ -725,8 +719,9 @@ test "what's typed in the editor isn't tilted, and a tilted rack can't be edited
   closer_e = mended_e.replace("0,190", "0,185")
   replies: List<Text> = [closer_e + mended_d, mended_e]
   lines = lawn_crowd + safe_a + unsafe_d + unsafe_e
-  with_command_session("--tilt show", lines, replies, (outcome, drafts) => {
-    expect drafts.map(text => racks_in(text)) == [unsafe_e, closer_e]
+  with_editor(site_lines + lines, replies, () => {
+    outcome = run_command("--tilt show")
+    expect drafts_shown().map(text => racks_in(text)) == [unsafe_e, closer_e]
     expect outcome.exit_code == 0 and racks_in(outcome.stdout) == safe_a + tilted_d + mended_e
     expect outcome.stderr
       == "mortars: ignored '{mended_d.trim()}': rack D isn't one of the failing racks\n"
@@ -739,7 +734,7 @@ test "however a run ends, the tilted racks are shown with the corrected ones" wi
   ending = each(Ending.all)
   (unsafe_f, mended_f) = (unsafe_e.replace("E", "F"), mended_e.replace("E", "F"))
   replies: List<Text> = [mended_f, ending.last_reply]
-  with_editor(lawn_crowd + unsafe_f + safe_a + unsafe_d + unsafe_e, replies, () => {
+  with_editor(site_lines + lawn_crowd + unsafe_f + safe_a + unsafe_d + unsafe_e, replies, () => {
     process = start_command("--tilt show", has_piped_output: true)
     if ending is :reader_gone { process.close_output() }
     if ending.signal is some(signal) {
@@ -754,7 +749,8 @@ test "however a run ends, the tilted racks are shown with the corrected ones" wi
 }
 
 test "the help describes --tilt" with scenarios {
-  with_command("--help", "", outcome => {
+  with_plan("", () => {
+    outcome = run_command("--help")
     expect outcome.stdout.contains("--tilt") and outcome.stdout.contains("nearest whole angle")
   })
 }
@@ -770,12 +766,13 @@ const upright_behind_line = "rack A at 0,-50 caliber 3 bearing 180 angle 0\n"
 
 test "--tilt is refused if a spectator line has no crowd area of its name" with scenarios {
   text = "separation 50\n" + lawn_line + each("", vip_crowd) + upright_behind_line
-  with_command("--tilt show", text, outcome => { expect outcome == needs_crowd("lawn") })
+  with_plan(text, () => { expect run_command("--tilt show") == needs_crowd("lawn") })
 }
 
 test "--tilt doesn't aim a rack into the crowd area behind a line" with scenarios {
   text = "separation 50\n" + lawn_line + lawn_crowd + upright_behind_line
-  with_command("--tilt show", text, outcome => {
+  with_plan(text, () => {
+    outcome = run_command("--tilt show")
     expect outcome.exit_code == 1 and outcome.stdout == ""
     expect outcome.stderr.contains(
       "310.00 ft short of clearing crowd area lawn\n{upright_behind_line}"
@@ -815,7 +812,7 @@ test "only --tilt is refused, even if every rack passes, and it names the first 
     ("show --tilt", needs_crowd("pier")),
     ("show", CommandResult { stdout: "{layout}\n\n{report}\n" }),
   )
-  with_command(command, layout, outcome => { expect outcome == expected })
+  with_plan(layout, () => { expect run_command(command) == expected })
 }
 
 test "a refused --tilt opens no editor, and a plan's other mistakes come first" with scenarios {
@@ -826,8 +823,9 @@ test "a refused --tilt opens no editor, and a plan's other mistakes come first" 
       CommandResult { exit_code: 2, stderr: "mortars: line 5: there's already a rack E\n" },
     ),
   )
-  with_command_session("--tilt show", racks, [mended_e], (outcome, drafts) => {
-    expect outcome == expected and drafts.is_empty()
+  with_editor(site_lines + racks, [mended_e], () => {
+    outcome = run_command("--tilt show")
+    expect outcome == expected and drafts_shown().is_empty()
   })
 }
 
@@ -836,9 +834,9 @@ test "a plan with no racks is refused" with scenarios {
     ("show", lawn_crowd + "# rack A at 0,400 caliber 3 bearing 0 angle 0\n"),
     ("--tilt show", lawn_line),
   )
-  with_command(command, "separation 50\n" + site, outcome => {
+  with_plan("separation 50\n" + site, () => {
     stderr = "mortars: the plan has no 'rack' line\n"
-    expect outcome == CommandResult { exit_code: 2, stderr }
+    expect run_command(command) == CommandResult { exit_code: 2, stderr }
   })
 }
 
@@ -849,7 +847,9 @@ test "a second line for a rack, and one under a mistyped name, are quoted back" 
     "'{mended_c.trim()}': rack C has more than one line",
     "'{mistyped.trim()}': rack d isn't one of the failing racks",
   ]
-  with_replies([unsafe_c + mended_c + mistyped, mended_c + mended_d], (outcome, drafts) => {
+  with_editor(c_and_d_fail, [unsafe_c + mended_c + mistyped, mended_c + mended_d], () => {
+    outcome = run_command("show")
+    drafts = drafts_shown()
     expect outcome.stderr == quotes.map(quote => "mortars: ignored {quote}\n").join("")
     expect drafts[1].contains(quotes.map(quote => "# Ignored: {quote}\n").join(""))
     expect racks_in(drafts[1]) == unsafe_c + unsafe_d and outcome.exit_code == 0
@@ -884,8 +884,9 @@ test "each line that's saved is either used or quoted back" (typed: List<(Typed,
     }
   }
 
-  with_replies([reply], (outcome, drafts) => {
+  with_editor(c_and_d_fail, [reply], () => {
+    outcome = run_command("show")
     expect quoted_after("mortars: ignored", outcome.stderr).sorted() == unused.sorted()
-    expect quoted_after("# Ignored:", drafts.get(1) else "").sorted() == unused.sorted()
+    expect quoted_after("# Ignored:", drafts_shown().get(1) else "").sorted() == unused.sorted()
   })
 }
