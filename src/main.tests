@@ -256,11 +256,20 @@ table Ending  | last_reply: Str | signal: unix.SignalKind? | exit_code: Int {
 const unsafe_e = "rack E at 0,0 caliber 2 bearing 0 angle 0\n"
 const mended_e = "rack E at 0,190 caliber 2 bearing 0 angle 0\n"
 
-test "however a run ends, the corrections so far are shown" with scenarios {
+test "however a run ends, the racks that were corrected or tilted are shown" with scenarios {
   ending = each(Ending.all)
-  replies: List<Text> = [mended_c, mended_d, ending.last_reply]
-  with_editor(site_lines + unsafe_c + safe_a + unsafe_d + unsafe_e, replies, () => {
-    process = start_command("show", has_piped_output: true, has_terminal: each(false, true))
+  (unsafe_f, mended_f) = (unsafe_e.replace("E", "F"), mended_e.replace("E", "F"))
+  (command, text, replies, mended) = each<(Str, Text, List<Text>, Text)>(
+    ("show", c_and_d_fail, [mended_c, mended_d], mended_c + mended_d),
+    (
+      "--tilt show",
+      site_lines + lawn_crowd + unsafe_f + safe_a + unsafe_d,
+      [mended_f],
+      mended_f + tilted_d,
+    ),
+  )
+  with_editor(text + unsafe_e, replies + [ending.last_reply], () => {
+    process = start_command(command, has_piped_output: true, has_terminal: each(false, true))
     if ending is :reader_gone { process.close_output() }
     if ending.signal is some(signal) {
       _ = tasks.sleep(1m)
@@ -268,8 +277,9 @@ test "however a run ends, the corrections so far are shown" with scenarios {
     }
 
     expect process.wait_for_exit(1m) == ending.exit_code and process.stdout() == ""
-    last = if ending is :reader_gone { mended_e } else { unsafe_e }
-    expect racks_in(process.stderr()) == mended_c + mended_d + last
+    stderr = process.stderr()
+    expect stderr.starts_with("# Corrected and passing, but not saved in the plan:\n\n{mended}")
+    expect racks_in(stderr) == mended + if ending is :reader_gone { mended_e } else { unsafe_e }
   })
 }
 
@@ -727,24 +737,6 @@ test "what's typed in the editor isn't tilted, and a tilted rack can't be edited
       == "mortars: ignored '{mended_d.trim()}': rack D isn't one of the failing racks\n"
     expect outcome.stdout.lines().last_items(3).map(row => row.cut_text("lawn  ").1)
       == ["as planned", "tilted from 0", "corrected"]
-  })
-}
-
-test "however a run ends, the tilted racks are shown with the corrected ones" with scenarios {
-  ending = each(Ending.all)
-  (unsafe_f, mended_f) = (unsafe_e.replace("E", "F"), mended_e.replace("E", "F"))
-  replies: List<Text> = [mended_f, ending.last_reply]
-  with_editor(site_lines + lawn_crowd + unsafe_f + safe_a + unsafe_d + unsafe_e, replies, () => {
-    process = start_command("--tilt show", has_piped_output: true)
-    if ending is :reader_gone { process.close_output() }
-    if ending.signal is some(signal) {
-      _ = tasks.sleep(1m)
-      process.signal(signal)
-    }
-
-    expect process.wait_for_exit(1m) == ending.exit_code and process.stdout() == ""
-    expect process.stderr()
-      .starts_with("# Corrected and passing, but not saved in the plan:\n\n{mended_f}{tilted_d}")
   })
 }
 
