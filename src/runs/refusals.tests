@@ -2,7 +2,7 @@
 import server/scenarios { CommandResult, run_command }
 import ../helpers { upright }
 import ../main { drafts_shown, with_editor, with_plan }
-import ./fixtures { lawn_crowd, lawn_line, mended_c, safe_a, site_lines, unsafe_c }
+import ./fixtures { lawn_crowd, lawn_line, mended_c, safe_a, site_lines, unsafe_c, wide_lawn }
 
 test "a plan that's missing or wrong is refused" with scenarios {
   with_plan(site_lines + safe_a + safe_a, () => {
@@ -11,6 +11,15 @@ test "a plan that's missing or wrong is refused" with scenarios {
     expect run_command("show")
       == CommandResult { exit_code: 2, stderr: "mortars: line 5: there's already a rack A\n" }
     expect run_command("").exit_code == 2
+  })
+}
+
+test "a repeated name is refused with its line, but one in another case isn't a repeat"
+    with scenarios {
+  racks = upright("A", "0,400") + upright("a", "0,500") + upright("A", "0,600")
+  with_plan("# Saturday\nseparation 50\n" + wide_lawn + racks, () => {
+    expect run_command("show")
+      == CommandResult { exit_code: 2, stderr: "mortars: line 6: there's already a rack A\n" }
   })
 }
 

@@ -117,6 +117,42 @@ test "--tilt goes on past an angle that nears something else" with scenarios {
   expect_tilting(wide_lawn + "building hut 259,270 300,260 300,280\n", planned, tilted, rows)
 }
 
+test "--tilt lowers a rack that's only too steep, and its output then passes as planned"
+    with scenarios {
+  planned = """
+    rack A at 0,2000 caliber 8 bearing 0 angle 10.01
+    rack B at 500,2000 caliber 10 bearing 90 angle 90
+    rack C at 900,2000 caliber 2 bearing 270 angle 20
+    """
+  tilted = """
+    rack A at 0,2000 caliber 8 bearing 0 angle 10
+    rack B at 500,2000 caliber 10 bearing 90 angle 5
+    rack C at 900,2000 caliber 2 bearing 270 angle 20
+    """
+  rows = """
+    # rack  fallout center  radius  clearance  nearest          status
+    # A       0.00,2280.00  560.00    1720.00  crowd area lawn  tilted from 10.01
+    # B     675.00,2000.00  700.00    1300.00  crowd area lawn  tilted from 90
+    # C     760.00,2000.00  140.00    1860.00  crowd area lawn  as planned
+    """
+  output = "{tilted}\n\n# Every rack passes, with a clearance of at least 50 ft.\n{rows}\n"
+  rows_again =
+    rows.replace("tilted from 10.01", "as planned").replace("tilted from 90", "as planned")
+  (racks, expected) = each<(Str, Str)>((planned, rows), (output, rows_again))
+  expect_tilting(wide_lawn, racks, tilted, expected)
+}
+
+test "--tilt leaves a rack as planned if only too steep an angle would clear it" with scenarios {
+  near = "rack A at 0,140 caliber 6 bearing 0 angle 2\n"
+  with_plan("separation 50\n" + wide_lawn + near, () => {
+    outcome = run_command("--tilt show")
+    expect outcome.exit_code == 1 and outcome.stdout == ""
+    expect outcome.stderr.starts_with(
+      "# Failing:\n\n# 288.00 ft short of clearing crowd area lawn\n{near}"
+    )
+  })
+}
+
 test "--tilt changes nothing in a plan that passes" with scenarios {
   planned = """
     rack A1 at 0,400 caliber 3 bearing 180 angle 7.5

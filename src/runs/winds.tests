@@ -2,7 +2,7 @@
 import server/scenarios { CommandResult, run_command }
 import ../helpers { upright }
 import ../main { drafts_shown, racks_in, with_editor, with_plan }
-import ./fixtures { lawn_crowd, mended_d, site_lines, unsafe_d }
+import ./fixtures { lawn_crowd, mended_d, site_lines, unsafe_d, wide_lawn }
 
 test "a shortfall names the wind that it's worst in, unless that's calm" with scenarios {
   (site, rack, shortfall) = each(
@@ -71,6 +71,20 @@ test "the report gives each rack's worst wind and its wind limit" with scenarios
   layout =
     "separation 50\nwind from 0 speed 15\nwind from 270 speed 12.5\n{lawn_crowd}{hall}{racks}"
   with_plan(text, () => {
+    expect run_command("show") == CommandResult { stdout: "{layout}\n{report}\n" }
+  })
+}
+
+test "a wind can make something the nearest that isn't in calm air" with scenarios {
+  layout = "separation 50\nwind from 180 speed 10\nbuilding hall -50,760 50,760 50,900 -50,900\n"
+    + wide_lawn
+    + upright("A", "0,350")
+  report = """
+    # Every rack passes, with a clearance of at least 50 ft.
+    # rack  fallout center  radius  clearance  nearest        worst wind         wind limit  status
+    # A        0.00,350.00  210.00     140.00  building hall  from 180 speed 10      15 mph  as planned
+    """
+  with_plan(layout, () => {
     expect run_command("show") == CommandResult { stdout: "{layout}\n{report}\n" }
   })
 }
