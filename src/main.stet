@@ -2,12 +2,12 @@
 //
 // Checks each rack of a site plan, opens those that fail in the designer's editor, and prints the
 // final layout with a report once they all pass.
+//
+// signals.stet says what a signal does at each stage of a run.
 import cli
 import cores
 import io
-import sockets
 import system
-import unix
 import user
 import ./draft
 import ./editing
@@ -16,6 +16,7 @@ import ./grammar { describes }
 import ./plan { Plan }
 import ./report
 import ./review { Review, is_tilting_of, preserves }
+import ./signals
 
 // Checks a fireworks show's mortar racks against the spectator lines and buildings on its plan.
 // Racks that fail are opened for correction in $VISUAL or $EDITOR.
@@ -26,8 +27,7 @@ data Options {
 
 Options is cli.Cli { plan as "PLAN" }
 
-const stop_signals: List<unix.SignalKind> = [:int, :term, :hup]
-
+// Why a run ended without a layout. `run_and_report` gives each its message and exit code.
 type Failure = no_layout(Text) | bad_plan(Text) | write_failed(Text) | reader_gone
 
 fn read_plan(path: Path, is_for_tilting: Bool) -> Plan {
@@ -98,51 +98,43 @@ fn run(options: Options) {
     }
   }
 
+  claim before Review.tilt(_) { options.tilt and user.any_editor never called }
+
+  // Once the plan is read, one call of `correct_and_print` edits, prints and decides the outcome.
+  claim never uses Stdout except [correct_and_print]
+  claim never uses user.any_editor except [correct_and_print]
+  claim correct_and_print.calls.size <= 1
+  claim if succeeds {
+    correct_and_print returned _
+  } else {
+    after read_plan(_, _) returned _ { correct_and_print failed _ }
+  }
+
+  var review = Review(read_plan(options.plan.path(), is_for_tilting: options.tilt))
+  if options.tilt { review.tilt() }
+  signals.with_no_time_limit(() => correct_and_print(edit review))
+}
+
+// Ends by printing the layout, or else by listing the racks as they stand.
+fn correct_and_print(edit review: Review) {
   // The layout is just what the editing left, so nothing that's typed is tilted.
   claim before print_layout(final) {
     last editing.correct_all(edited) returned _ and final == edited
   }
 
-  claim before Review.tilt(_) { options.tilt and user.any_editor never called }
-
-  // A run that succeeds prints it once.
+  // A call that succeeds prints it once.
   claim print_layout.calls.size <= 1
   claim if succeeds { print_layout returned _ }
 
-  // One that fails after reading the plan shows the designer their corrections instead.
+  // One that fails shows the designer their corrections instead.
   claim if fails {
-    after read_plan(_, _) returned _ {
-      last report.unfinished(_, _) returned text
-        and (text.is_empty() or io.print_error(text) called)
-    }
+    last report.unfinished(_, _) returned text and (text.is_empty() or io.print_error(text) called)
   }
 
   // Nothing else is printed as a layout, and the editor is shown nothing but a draft.
   claim never uses Stdout except [print_layout]
   claim before user.any_editor(text, _, _) { last draft.write(_, _) returned text }
 
-  var review = Review(read_plan(options.plan.path(), is_for_tilting: options.tilt))
-  if options.tilt { review.tilt() }
-  finish_despite_signal(() => correct_and_print(edit review))
-}
-
-// A signal still cancels `f`, but main's grace period doesn't start. So however long `f` needs to
-// show the corrections, as when its reader is slow, one signal can't end the program first.
-fn finish_despite_signal(f: fn() fails Failure) {
-  (outcome, received) = sockets.ignore_signals(stop_signals, () => {
-    sockets.until_signal(stop_signals, forever, () => failure_of(f))
-  })
-
-  if received is some(signal) { Signals.exit_with_signal(signal) }
-  if outcome is some(failure) { fail failure }
-}
-
-fn failure_of(f: fn() fails Failure) -> Failure? {
-  f() catch failure { return failure }
-  none
-}
-
-fn correct_and_print(edit review: Review) {
   editing.correct_all(edit review) catch stopped {
     show_unfinished(review, if stopped is :interrupted(unchecked) { unchecked } else { Map() })
     fail Failure.no_layout(stopped.message())
@@ -180,9 +172,5 @@ fn main() -> u8 {
   claim never uses Stdout except [run, cli.read, cli.report]
 
   options = cli.read<Options>("mortars") catch e { return cli.report(e) }
-
-  // A signal only cancels the run, so that it can still show the corrections so far.
-  (exit_code, received) = sockets.until_signal(stop_signals, 5s, () => run_and_report(options))
-  if received is some(signal) { Signals.exit_with_signal(signal) }
-  exit_code
+  signals.with_grace_period(() => run_and_report(options))
 }
