@@ -49,33 +49,33 @@ pub fn unfinished(review: Review, unchecked: Map<Text, Setup> = Map()) -> Text {
     }
   }
 
-  mended = review.entries.filter(entry => entry.status is not :as_planned and entry.passes())
-  changed = review.failing().filter_map(entry => changed_rack(entry.rack, unchecked))
-  failing = review.failing().filter(entry => changed_rack(entry.rack, unchecked) is none)
+  var mended = List<Rack>(), changed = List<Rack>(), failing = List<Entry>()
+  for i, entry in review.entries {
+    invariant every earlier in review.entries[..i] {
+      if earlier.passes() {
+        earlier.status is :as_planned or mended.has(earlier.rack)
+      } else {
+        setup = unchecked.get(earlier.rack.name) else earlier.rack.setup
+        changed.has(Rack { ..earlier.rack, setup })
+          or (setup == earlier.rack.setup and failing.has(earlier))
+      }
+    }
 
-  prove every entry in review.failing() {
-    if changed_rack(entry.rack, unchecked) is some(rack) {
-      changed.has(rack)
+    if entry.passes() {
+      if entry.status is not :as_planned { mended.push(entry.rack) }
+    } else if unchecked.get(entry.rack.name) is some(setup) and setup != entry.rack.setup {
+      changed.push(Rack { ..entry.rack, setup })
     } else {
-      failing.has(entry)
+      failing.push(entry)
     }
   }
 
   var out = Writer()
-  add_racks(
-    edit out,
-    "Corrected and passing, but not saved in the plan:",
-    mended.map(entry => entry.rack),
-  )
+  add_racks(edit out, "Corrected and passing, but not saved in the plan:", mended)
   add_racks(edit out, "Corrected, but not checked, and not saved in the plan:", changed)
   if not failing.is_empty() { out.add_comment("Failing:") }
   add_failures(edit out, failing)
   out.text
-}
-
-fn changed_rack(rack: Rack, setups: Map<Text, Setup>) -> Rack? {
-  setup = try setups.get(rack.name)
-  if setup == rack.setup { none } else { Rack { ..rack, setup } }
 }
 
 fn add_racks(edit out: Writer, heading: Str, racks: [Rack]) {
