@@ -6,4 +6,5 @@ limits src/main.stet
   may edit $TMPDIR, /tmp
   // The editor is whatever VISUAL or EDITOR names.
   may run anything
-  only src/editing may use user.any_editor
+  only src/editor may use user.any_editor
+  only src/editing may use src/editor.open

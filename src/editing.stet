@@ -2,28 +2,22 @@
 import cores
 import io
 import system
-import terminal
 import user
 import ./draft
+import ./editor
 import ./fallout { Setup }
 import ./review { Review, preserves }
 
 // Why the editing ended while racks still fail.
 pub type Stopped =
   | nothing_changed
-  | no_editor
-  | editor_failed
-  | draft_left(Path)
-  | draft_unusable(io.Error)
+  | not_edited(editor.NotEdited)
   | interrupted(unchecked: Map<Text, Setup>)
 
 pub fn Stopped.message(self) -> Text {
   match self {
     :nothing_changed => "no rack was changed in the editor"
-    :no_editor => "neither VISUAL nor EDITOR names an editor to correct racks in"
-    :editor_failed => "the editor didn't start, or exited with an error"
-    :draft_left(path) => "the editor exited with an error, and what it saved is in {path}"
-    :draft_unusable(reason) => "the editor's file couldn't be written or read: {reason}"
+    :not_edited(reason) => reason.message()
     :interrupted(_) => "a signal came while the corrections were being checked"
   }
 }
@@ -43,7 +37,7 @@ pub fn correct_all(edit review: Review) {
 
   // Each round applies the corrections in the text that the editor has just saved, and no others.
   claim before draft.read(text, failing) {
-    last open_editor(_) returned text
+    last editor.open(_) returned text
       and last draft.write(current, _) returned _
       and failing == current.failing()
   }
@@ -69,7 +63,7 @@ pub fn correct_all(edit review: Review) {
 
     // A rack that passed at the start still does.
     proof draft.omits_earlier_passes(text, old review, review)
-    saved = open_editor(text)
+    saved = editor.open(text) catch reason { fail Stopped.not_edited(reason) }
     corrections = draft.read(saved, failing)
     ignored = corrections.ignored
     for explanation in ignored {
@@ -97,51 +91,4 @@ fn recheck(edit review: Review, setups: Map<Text, Setup>) {
   })
 
   review = checked else fail Stopped.interrupted(setups)
-}
-
-fn open_editor(text: Str) -> Text {
-  claim if succeeds { last user.any_editor(text, _, _) returned :saved(result) }
-
-  // Otherwise `mortars PLAN > FILE` would send the editor's screen to that file. An editor that's a
-  // window or a script needs no terminal.
-  terminal.take_over_output(() => {
-    with Env = RedirectedEditor { prefix: keys_from_terminal } { run_editor(text) }
-  }) catch terminal.NoTerminal(_) {
-    with Env = RedirectedEditor { prefix: output_to_stderr } { run_editor(text) }
-  }
-}
-
-// This leaves our own input unread. `terminal.take_over_input` wouldn't in a job that starts in the
-// background. /dev/tty is tried first, since a program can print on a terminal that isn't its own.
-const keys_from_terminal: Literal = "[ ! -t 0 ] && (exec </dev/tty) 2>/dev/null && exec </dev/tty;"
-
-// This keeps what the editor prints out of the layout.
-const output_to_stderr: Literal = "exec >&2;"
-
-// Redirects the editor's streams. The library has no option for that, but it has `sh` run the
-// editor's command, which can be given a prefix.
-type RedirectedEditor { prefix: Literal }
-
-RedirectedEditor is Env {
-  fn get(self, name: Literal) -> Setting? {
-    value = try Env.get(name)
-    if name is not "VISUAL" | "EDITOR" or value.is_blank() { return value }
-    command: Setting = "{@prefix} {value}"
-    command
-  }
-
-  forward get_hidden, get_any, args, names
-}
-
-fn run_editor(text: Str) -> Text {
-  outcome = user.any_editor(text, io.temp_folder(), ".plan") catch e {
-    fail Stopped.draft_unusable(e)
-  }
-
-  match outcome {
-    :saved(edited) => edited
-    :no_editor => fail Stopped.no_editor
-    :failed(_) => fail Stopped.editor_failed
-    :draft_left(path, _) => fail Stopped.draft_left(path)
-  }
 }
