@@ -13,6 +13,11 @@ part proofs/draft
 // `ignored` quotes each line that wasn't used, and says why.
 pub data Corrections { setups: Map<Text, Setup>, ignored: List<Text> }
 
+// A line of a saved draft, and what it says.
+data Line { text: Str, content: Content }
+
+type Content = nothing | rack(Rack) | unusable(reason: Text)
+
 // Whether no line of the text is for a rack that passes, as the racks now stand.
 pub spec fn omits_passed_racks(text: [u8], review: Review) -> Bool {
   every rack in racks_among(statements_in(text)) {
@@ -76,54 +81,91 @@ pub fn read(text: Str, failing: [Entry]) -> Corrections {
     grammar.says_nothing(line) or is_used(line, result.setups) or is_quoted(line, result.ignored)
   }
 
+  saved = lines.split(text).map(line => Line { text: line, content: content_of(line) })
+  prove saved.map(line => line.text.bytes) == lines.lines_in(text)
+  offered = offered_setups(saved)
   open_names = Set.of(failing.map(entry => entry.rack.name))
-  var setups = Map<Text, Setup>()
-  for name, candidates in offered_setups(text) {
-    if open_names.has(name) and candidates is [setup] { setups[name] = setup }
-  }
+  setups = accepted_setups(offered, open_names)
 
   var ignored = List<Text>()
-  for index, line in lines.split(text) {
+  for index, line in saved {
     invariant every earlier in lines.lines_in(text)[..index] {
       grammar.says_nothing(earlier) or is_used(earlier, setups) or is_quoted(earlier, ignored)
     }
 
-    reason = why_ignored(line, open_names, setups) else continue
-    ignored.push("'{line.trim()}': {reason}")
-    prove is_quoted(line, ignored)
+    prove line.text == lines.lines_in(text)[index] and line.follows_grammar()
+    reason = why_ignored(line, open_names, offered) else continue
+    ignored.push("'{line.text.trim()}': {reason}")
+    prove is_quoted(line.text, ignored)
   }
 
   Corrections { setups, ignored }
 }
 
-fn offered_setups(text: Str) -> Map<Text, List<Setup>> {
+fn content_of(line: Str) -> Content {
+  claim Line { text: line, content: result }.follows_grammar()
+
+  statement = statements.parse(line) catch mistake { return :unusable(mistake.message()) }
+  match statement else return :nothing {
+    :rack(rack) => :rack(rack)
+    :separation(_) | :wind(_) | :feature(_) => :unusable("the site can't be changed here")
+  }
+}
+
+// The setups that the lines give to each name.
+fn offered_setups(saved: [Line]) -> Map<Text, List<Setup>> {
+  proved require every line in saved { line.follows_grammar() }
+
+  spec texts = saved.map(line => line.text.bytes)
   claim every name: Text {
-    (result.get(name) else []) == setups_for(name, racks_among(statements_in(text)))
+    (result.get(name) else []) == setups_for(name, racks_among(grammar.said_by(texts)))
   }
 
+  claim every line in saved { line.is_among(result) }
+
   var offered = Map<Text, List<Setup>>()
-  for index, line in lines.split(text) {
-    spec racks = racks_among(grammar.said_by(lines.lines_in(text)[..index]))
+  for index, line in saved {
+    spec racks = racks_among(grammar.said_by(texts[..index]))
 
     invariant every name: Text { (offered.get(name) else []) == setups_for(name, racks) }
+    invariant every earlier in saved[..index] { earlier.is_among(offered) }
 
-    proof one_more_line(lines.lines_in(text), index)
-    statement = statements.parse(line) catch _ { continue }
-    if statement is some(:rack(rack)) { offered.get_or_insert(rack.name, []).push(rack.setup) }
+    proof one_more_line(texts, index)
+    if line.content is :rack(rack) { offered.get_or_insert(rack.name, []).push(rack.setup) }
   }
 
   offered
 }
 
-// Returns none for a line that's used, or that says nothing.
-fn why_ignored(line: Str, open_names: Set<Name>, used: Map<Text, Setup>) -> Text? {
-  claim (result is none) == (grammar.says_nothing(line) or is_used(line, used))
+fn accepted_setups(offered: Map<Text, List<Setup>>, open_names: Set<Name>) -> Map<Text, Setup> {
+  claim every name: Text {
+    candidates = offered.get(name) else []
+    counts = open_names.has(name) and candidates.size == 1
+    result.get(name) == if counts { some(candidates[0]) } else { none }
+  }
 
-  statement = statements.parse(line) catch mistake { return mistake.message() }
-  match try statement {
-    :rack(rack) if used.has(rack.name) => none
-    :rack(rack) if open_names.has(rack.name) => "rack {rack.name} has more than one line"
-    :rack(rack) => "rack {rack.name} isn't one of the failing racks"
-    :separation(_) | :wind(_) | :feature(_) => "the site can't be changed here"
+  var setups = Map<Text, Setup>()
+  for name, candidates in offered {
+    if open_names.has(name) and candidates is [setup] { setups[name] = setup }
+  }
+
+  setups
+}
+
+// Returns none for a line that's used, or that says nothing.
+fn why_ignored(line: Line, open_names: Set<Name>, offered: Map<Text, List<Setup>>) -> Text? {
+  proved require line.follows_grammar() and line.is_among(offered)
+
+  spec used = accepted_setups(offered, open_names)
+  claim (result is none) == (grammar.says_nothing(line.text) or is_used(line.text, used))
+
+  match line.content {
+    :nothing => none
+    :unusable(reason) => reason
+    :rack(rack) if not open_names.has(rack.name) =>
+      "rack {rack.name} isn't one of the failing racks"
+    :rack(rack) if offered.get(rack.name) is some([_, _, ..]) =>
+      "rack {rack.name} has more than one line"
+    :rack(_) => none
   }
 }

@@ -1,4 +1,4 @@
-// Why a draft has no line for a rack that passed.
+// Why a draft has no line for a rack that passed, and each line that's saved is accounted for.
 part of draft
 
 proof fn failing_names_differ(text: [u8], review: Review, failing: [Entry]) {
@@ -7,6 +7,21 @@ proof fn failing_names_differ(text: [u8], review: Review, failing: [Entry]) {
   claim omits_passed_racks(text, review)
 
   racks_are_listed(failing)
+}
+
+// Whether its content is what the grammar says that its text means.
+spec fn Line.follows_grammar(self) -> Bool {
+  match @content {
+    :nothing => grammar.says_nothing(@text)
+    :rack(rack) => grammar.statement_in(@text) == some(Statement.rack(rack))
+    :unusable(_) =>
+      not grammar.says_nothing(@text) and grammar.statement_in(@text) is not some(:rack(_))
+  }
+}
+
+// Whether its rack, if it has one, has been offered a setup.
+spec fn Line.is_among(self, offered: Map<Text, List<Setup>>) -> Bool {
+  if @content is :rack(rack) { (offered.get(rack.name) else []).size > 0 }
 }
 
 proof fn one_more_line(all: [[u8]], index: Int) {
