@@ -1,11 +1,13 @@
 // What the designer reads. All but the plan's own lines are comments, so that the final layout can
 // be checked again as it is.
 import unicode
+import ./checking { Fault }
 import ./fallout { Setup }
 import ./grammar { statements_in }
+import ./margins
 import ./plan { Plan }
 import ./review { Entry, Review }
-import ./safety { Fault, is_safe }
+import ./safety { is_safe }
 import ./site { Site }
 import ./statements { Rack, Statement, number }
 import ./winds { Wind }
@@ -129,7 +131,7 @@ fn row(entry: Entry, site: Site) -> List<Text> {
 
   setup = entry.rack.setup
   circle = fallout.circle(setup)
-  (index, worst) = safety.nearest(setup, site)
+  (index, worst) = margins.nearest(setup, site)
   nearest = site.features[index]
   var cells: List<Text> = [
     entry.rack.name,
@@ -140,7 +142,7 @@ fn row(entry: Entry, site: Site) -> List<Text> {
   ]
   if not site.winds.is_empty() {
     cells.push(if worst.wind is some(wind) { describe_wind(wind) } else { "calm" })
-    cells.push("{safety.wind_limit(setup, site)} mph")
+    cells.push("{margins.wind_limit(setup, site)} mph")
   }
 
   cells.push(match entry.status {

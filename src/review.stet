@@ -1,8 +1,9 @@
 // A plan's racks, each with the verdict on it.
 import ./calibers { AimAngle }
+import ./checking { Fault }
 import ./fallout { Setup }
 import ./plan { Plan, has_distinct_names }
-import ./safety { Fault, is_safe }
+import ./safety { is_safe }
 import ./site { Site }
 import ./statements { Rack }
 import ./tilting { has_remedy, is_nearest_remedy }
@@ -26,7 +27,7 @@ pub fn Review.new(plan: Plan) -> Review {
   claim result.site == plan.site
   claim result.entries.map(entry => entry.rack) == plan.racks
 
-  entries = plan.racks.map(rack => Entry { rack, faults: safety.faults(rack.setup, plan.site) })
+  entries = plan.racks.map(rack => Entry { rack, faults: checking.faults(rack.setup, plan.site) })
   Review { site: plan.site, entries }
 }
 
@@ -97,7 +98,7 @@ pub fn Review.correct(edit self, setups: Map<Text, Setup>) {
 fn Entry.corrected(self, setups: Map<Text, Setup>, site: Site) -> Entry {
   setup = setups.get(@rack.name) else return self
   if @passes() or setup == @rack.setup { return self }
-  Entry { rack: Rack { ..@rack, setup }, faults: safety.faults(setup, site), status: :corrected }
+  Entry { rack: Rack { ..@rack, setup }, faults: checking.faults(setup, site), status: :corrected }
 }
 
 pub fn Review.all_pass(self) -> Bool {

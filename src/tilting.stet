@@ -1,5 +1,6 @@
 // Finds the angle to give a rack that fails.
 import ./calibers { AimAngle, Degrees }
+import ./checking
 import ./fallout { Setup }
 import ./safety { is_safe }
 import ./site { Site }
@@ -33,7 +34,7 @@ pub fn nearest_angle(setup: Setup, site: Site) -> AimAngle? {
   claim if result is some(angle) { is_nearest_remedy(angle, setup, site) }
 
   angles_to_try(setup)
-    .first_where(angle => safety.faults(Setup { ..setup, angle }, site).is_empty())
+    .first_where(angle => checking.faults(Setup { ..setup, angle }, site).is_empty())
 }
 
 // The whole angles that the caliber allows, nearest first.

@@ -1,5 +1,7 @@
 // Why a circle whose course keeps clear is clear all over, wherever the wind carries it.
-part of safety
+part of checking
+
+import ../winds { Course }
 
 spec fn times(step: Step, factor: Int) -> Step {
   Step { east: step.east * factor, north: step.north * factor }

@@ -1,10 +1,10 @@
 import ./calibers { AimAngle, Caliber }
-import ./fallout { Bearing, PlanCoordinate }
+import ./fallout { Bearing }
 import ./geometry { Point }
 import ./helpers { at, rack }
 import ./plan
 import ./statements
-import ./winds { Mph, Speed }
+import ./winds { Speed }
 
 fn site_with(kind: Kind, points: List<Point>) -> Site {
   require points.size >= kind.min_points
@@ -58,7 +58,7 @@ test "a circle that lies wholly inside a building fails" {
 }
 
 type Northing = Feet where 0 <= it <= 1500
-type Allowed = AimAngle where it <= 20
+pub type Allowed = AimAngle where it <= 20
 
 test "a rack that passes neither stands by the spectators nor fires over them" (
   y: Northing,
@@ -86,7 +86,7 @@ test "with the least separation a rack may stand just off a line, but not on it"
 }
 
 // In hundreds of feet, so that racks are often inside a crowd area, beside it and clear of it.
-type Hundreds = Int where -15 <= it <= 15
+pub type Hundreds = Int where -15 <= it <= 15
 type HalfWidth = Int where 1 <= it <= 12
 type Gap = Feet where 0.01 <= it <= 100
 
@@ -114,10 +114,10 @@ test "a rack passes exactly when it and its fallout stay clear of where people s
       and is_clear_of_rectangle(circle.center, at(x, y), circle.radius + separation))
 }
 
-fn wind(from: Bearing?, speed: Speed) -> Wind { Wind { from, speed } }
+pub fn wind(from: Bearing?, speed: Speed) -> Wind { Wind { from, speed } }
 
 // A crowd area that's south of the line from -600,0 to 600,0.
-fn crowd_in(all: List<Wind>) -> Site {
+pub fn crowd_in(all: List<Wind>) -> Site {
   crowd = site_with(:crowd, [at(-600, 0), at(600, 0), at(600, -800), at(-600, -800)])
   Site { ..crowd, winds: all }
 }
@@ -153,7 +153,7 @@ test "a wind that blows almost along a line of many points, but away from it, is
   for hundredths in -1000..=1000 { expect faults(rack(Feet.units(hundredths), 260), site) == [] }
 }
 
-type Winds = List<Wind> where it.size <= 3
+pub type Winds = List<Wind> where it.size <= 3
 
 test "in each wind, at every speed up to its own, a passing rack's fallout stays off the crowd" (
   position: (Hundreds, Hundreds),
@@ -178,57 +178,4 @@ test "in each wind, at every speed up to its own, a passing rack's fallout stays
       }
     }
   }
-}
-
-test "the wind limit is the last whole speed that passes, and 60 at most" {
-  (y, limit) = each<(PlanCoordinate, Int)>(
-    (260, 0),
-    (265.99, 0),
-    (266, 1),
-    (350, 15),
-    (619.99, 59),
-    (620, 60),
-    (9000, 60),
-  )
-  expect wind_limit(rack(0, y), crowd_in([wind(180, 60)])) == limit
-}
-
-test "a rack passes in a wind at its limit from any bearing, and fails in 1 mph more" (
-  position: (Hundreds, Hundreds),
-  caliber: Caliber,
-  bearing: Bearing,
-  angle: Allowed,
-  from: Bearing?,
-) {
-  setup = Setup { ..rack(Feet(100 * position.0), Feet(100 * position.1), bearing, angle), caliber }
-  if not faults(setup, crowd_in([])).is_empty() { return }
-
-  limit = Mph(wind_limit(setup, crowd_in([])))
-  expect faults(setup, crowd_in([wind(from, limit)])) == []
-  if limit < 60 {
-    expect faults(setup, crowd_in([wind(none, limit + 1)])) != []
-  }
-}
-
-type Sheds = List<(Hundreds, Hundreds)> where 1 <= it.size <= 5
-
-test "skipping what's out of the winds' reach changes no shortfall, and not what's nearest" (
-  sheds: Sheds,
-  caliber: Caliber,
-  all: Winds,
-) {
-  features = sheds.map(((east, north)) => {
-    (x, y) = (Feet(100 * east), Feet(100 * north))
-    Feature { kind: :building, name: "it", points: [at(x, y), at(x + 90, y), at(x, y + 90)] }
-  })
-
-  site = Site { separation: 50, features, winds: all }
-  setup = Setup { ..rack(0, 0), caliber }
-  circle = fallout.circle(setup)
-  cases = features.map(shed => worst_case(circle, caliber, shed, clearance(circle, shed), all))
-  index = cases.find_min_by(worst => worst.clearance) else panic("there's a shed")
-  expect nearest(setup, site) == (index, cases[index])
-  expect faults(setup, site) == cases
-    .filter(worst => worst.clearance < 50)
-    .map(worst => Fault.too_close(:building, "it", 50 - worst.clearance, worst.wind))
 }

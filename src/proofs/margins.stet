@@ -1,28 +1,10 @@
 // Why a rack's calm clearance tells which winds it's sure to stand.
-part of safety
+part of margins
 
-proof fn out_of_reach(setup: Setup, feature: Feature, site: Site, reach: Feet) {
-  spec circle = fallout.circle(setup)
-
-  require reach >= 0, every wind in site.winds { winds.drift(setup.caliber, wind.speed) <= reach }
-  require not feature.is_area_around(circle.center)
-  require every limit: Int {
-    if limit <= circle.radius.units + site.separation.units + reach.units {
-      not feature.comes_within(limit, circle.center)
-    }
-  }
-
-  claim always_keeps_clear(setup, feature, site)
-
-  prove every wind in site.winds {
-    not blows_within(site.separation.units, wind, circle, setup.caliber, feature)
-  } by {
-    feature.drift_bounds_distance(
-      circle.radius.units + site.separation.units,
-      wind.course(circle.center, setup.caliber),
-    )
-  }
-}
+import ../calibers { Caliber }
+import ../geometry { Feet }
+import ../safety { blows_within }
+import ../site { Feature, Separation }
 
 spec fn stands_up_to(mph: Int, setup: Setup, feature: Feature, separation: Separation) -> Bool {
   every wind: Wind {

@@ -1,7 +1,9 @@
 // Why a circle whose center keeps clear is clear all over.
-part of safety
+part of checking
 
 import ../geometry { Fraction, is_near, is_near_at, meets, meets_at }
+import ../safety { keeps_clear }
+import ../site { Separation }
 
 // The step from `point` to a spot of the segment, scaled by `along.whole`.
 spec fn step_to(segment: Segment, along: Fraction, point: Point) -> Step {
