@@ -3,6 +3,8 @@ import ./fallout { PlanCoordinate }
 import ./geometry { Distance, Feet, Point, Segment, is_inside, is_near }
 import ./winds { Course, Wind }
 
+part proofs/site
+
 pub table Kind | noun: Str        | min_points: Int | is_area: Bool {
   spectators   | "spectator line" | 2               | false
   building     | "building"       | 3               | true
@@ -107,30 +109,6 @@ pub fn Feature.distance_from(self, course: Course) -> Distance {
   }
 
   least
-}
-
-// No wind is worse than one from any direction, which takes off exactly its drift.
-pub proof fn Feature.drift_bounds_distance(self, limit: Int, course: Course) {
-  require limit > 0
-
-  spec is_in_reach = @comes_within(limit + course.length.units, course.start)
-  claim if @is_near_course(limit, course) { is_in_reach }
-  claim if course.heading is none and is_in_reach { @is_near_course(limit, course) }
-
-  edge_count = if @has_outline() { @points.size } else { @points.size - 1 }
-  reach = limit + course.length.units
-
-  prove every i in 0..edge_count {
-    edge = geometry.wall_from(@points, i)
-    is_close = course.distance(edge).units < limit
-    if is_near(edge, course.start, reach) {
-      is_close or course.heading is not none
-    } else {
-      not is_close
-    }
-  } by {
-    winds.drift_bounds_distance(course, geometry.wall_from(@points, i), limit)
-  }
 }
 
 fn Feature.edges(self) -> List<Segment> {
