@@ -39,7 +39,7 @@ test "every fault is reported" {
   expect faults(rack(0, 200), site).size == 2
 }
 
-test "a building has a wall from its last corner to its first, and a line doesn't" {
+test "a building has an edge from its last corner to its first, and a line doesn't" {
   points: List<Point> = [at(-1000, 0), at(0, -1000), at(1000, 0)]
   expect faults(rack(0, 100), site_with(:building, points))
     == [:too_close(:building, "it", 160, none)]
@@ -73,7 +73,7 @@ test "a rack that passes neither stands by the spectators nor fires over them" (
   }
 }
 
-test "a slanted wall has a building on one side, and open ground on the other" {
+test "a slanted edge has a building on one side, and open ground on the other" {
   hall = site_with(:building, [at(0, 0), at(4000, 0), at(0, 4000)])
   expect faults(rack(3000, 300), hall) == [:too_close(:building, "it", 560, none)]
   expect faults(rack(1000, 3700), hall) == []

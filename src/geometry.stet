@@ -44,27 +44,28 @@ pub spec fn is_east_at(segment: Segment, along: Fraction, point: Point) -> Bool 
     and from.x.units * (whole - part) + to.x.units * part > point.x.units * whole
 }
 
-// 1 if the wall passes due east of `point` going north, -1 going south, or else 0. A corner that's
+// 1 if the edge passes due east of `point` going north, -1 going south, or else 0. A corner that's
 // level with the point counts as south of it.
-pub spec fn crossing(wall: Segment, point: Point) -> Int {
-  if not any along: Fraction { is_east_at(wall, along, point) } { return 0 }
-  Int(wall.to.y > point.y) - Int(wall.from.y > point.y)
+pub spec fn crossing(edge: Segment, point: Point) -> Int {
+  if not any along: Fraction { is_east_at(edge, along, point) } { return 0 }
+  Int(edge.to.y > point.y) - Int(edge.from.y > point.y)
 }
 
-// The wall from a corner to the next, or from the last corner to the first.
-pub spec fn wall_from(corners: [Point], i: Int) -> Segment {
-  require 0 <= i < corners.size
+// An edge is one straight piece of a line or an outline. This is the one from a point to the next,
+// or the one that closes an outline, from its last point to its first.
+pub spec fn edge_from(points: [Point], i: Int) -> Segment {
+  require 0 <= i < points.size
 
-  Segment { from: corners[i], to: corners[if i + 1 < corners.size { i + 1 } else { 0 }] }
+  Segment { from: points[i], to: points[if i + 1 < points.size { i + 1 } else { 0 }] }
 }
 
-pub spec fn walls_of(corners: [Point]) -> [Segment] {
-  range_list(0, corners.size).map(i => wall_from(corners, i))
+pub spec fn edges_of(corners: [Point]) -> [Segment] {
+  range_list(0, corners.size).map(i => edge_from(corners, i))
 }
 
 // Whether the outline with these corners winds around `point`.
 pub spec fn is_inside(corners: [Point], point: Point) -> Bool {
-  walls_of(corners).sum(wall => crossing(wall, point)) != 0
+  edges_of(corners).sum(edge => crossing(edge, point)) != 0
 }
 
 // Whether those spots of the two segments are the same place.
@@ -97,22 +98,22 @@ pub spec fn meets_before_end(a: Segment, b: Segment) -> Bool {
   }
 }
 
-// There's no way in or out of an outline except through a wall.
-pub proof fn only_walls_divide(corners: [Point], walk: Segment) {
-  require every wall in walls_of(corners) { not meets(wall, walk) }
+// There's no way in or out of an outline except through an edge.
+pub proof fn only_edges_divide(corners: [Point], walk: Segment) {
+  require every edge in edges_of(corners) { not meets(edge, walk) }
   claim is_inside(corners, walk.from) == is_inside(corners, walk.to)
 
-  if corners.size > 0 { walk_past_walls(corners, walk, corners.size) }
+  if corners.size > 0 { walk_past_edges(corners, walk, corners.size) }
 }
 
-// A point is inside a triangle exactly when it's on the same side of all three walls.
+// A point is inside a triangle exactly when it's on the same side of all three edges.
 pub proof fn inside_of_triangle(a: Point, b: Point, c: Point, point: Point) {
   spec sides = [cross(a, b, point), cross(b, c, point), cross(c, a, point)]
   claim if not sides.has(0) {
     is_inside([a, b, c], point) == (sides.all(side => side > 0) or sides.all(side => side < 0))
   }
 
-  prove walls_of([a, b, c])
+  prove edges_of([a, b, c])
     == [Segment { from: a, to: b }, Segment { from: b, to: c }, Segment { from: c, to: a }]
   side_gives_crossing(Segment { from: a, to: b }, point)
   side_gives_crossing(Segment { from: b, to: c }, point)
@@ -171,12 +172,12 @@ pub fn Segment.distance(self, point: Point) -> Distance {
   Feet.units(@squared_distance(point).isqrt())
 }
 
-// Whether the walls, which form a closed outline, go around `point`. This counts windings, so a
-// part that an outline encloses twice is still inside. A point on a wall may count either way.
-pub fn surrounds(walls: [Segment], point: Point) -> Bool {
-  claim result == (walls.sum(wall => crossing(wall, point)) != 0)
+// Whether the edges, which form a closed outline, go around `point`. This counts windings, so a
+// part that an outline encloses twice is still inside. A point on an edge may count either way.
+pub fn surrounds(edges: [Segment], point: Point) -> Bool {
+  claim result == (edges.sum(edge => crossing(edge, point)) != 0)
 
-  walls.sum(wall => wall.winding(point)) != 0
+  edges.sum(edge => edge.winding(point)) != 0
 }
 
 // 1 if the segment crosses the ray due east of `point` going north, -1 going south, or else 0.
@@ -261,7 +262,7 @@ pub fn path(points: [Point]) -> List<Segment> {
 // The same, with one more from the last corner back to the first.
 pub fn outline(corners: [Point]) -> List<Segment> {
   require corners.size >= 1
-  claim result == walls_of(corners)
+  claim result == edges_of(corners)
 
   path(corners) + [Segment { from: corners[corners.size - 1], to: corners[0] }]
 }

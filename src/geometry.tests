@@ -33,11 +33,11 @@ test "distances agree with the library's, which uses floats" (segment: Segment, 
 
 test "an L-shaped outline surrounds its arms and not its notch, in either direction" {
   corners: List<Point> = [at(0, 0), at(8, 0), at(8, 4), at(4, 4), at(4, 8), at(0, 8)]
-  walls = outline(if each(true, false) { corners } else { corners.reversed() })
+  edges = outline(if each(true, false) { corners } else { corners.reversed() })
 
   // Some of these are level with a corner.
-  expect surrounds(walls, each(at(2, 2), at(6, 2), at(2, 6), at(2, 4)))
-  expect not surrounds(walls, each(at(6, 6), at(-1, 4), at(-1, 0), at(-1, 8), at(9, 2), at(2, 9)))
+  expect surrounds(edges, each(at(2, 2), at(6, 2), at(2, 6), at(2, 4)))
+  expect not surrounds(edges, each(at(6, 6), at(-1, 4), at(-1, 0), at(-1, 8), at(9, 2), at(2, 9)))
 }
 
 test "an outline that's traced twice still surrounds its middle" {
@@ -45,17 +45,17 @@ test "an outline that's traced twice still surrounds its middle" {
   expect surrounds(outline(corners + corners), at(2, 2))
 }
 
-test "beside a slanted wall, a hundredth of a foot decides" {
+test "beside a slanted edge, a hundredth of a foot decides" {
   corners: List<Point> = [at(0, 0), at(100, 0), at(0, 100)]
-  walls = outline(if each(true, false) { corners } else { corners.reversed() })
-  expect surrounds(walls, each(at(89.99, 10), at(49.99, 50), at(9.99, 90)))
-  expect not surrounds(walls, each(at(90.01, 10), at(50.01, 50), at(10.01, 90)))
+  edges = outline(if each(true, false) { corners } else { corners.reversed() })
+  expect surrounds(edges, each(at(89.99, 10), at(49.99, 50), at(9.99, 90)))
+  expect not surrounds(edges, each(at(90.01, 10), at(50.01, 50), at(10.01, 90)))
 }
 
 type Small = Int where -4 <= it <= 4
 type Corners = List<(Small, Small)> where 3 <= it.size <= 8
 
-// How many times the outline goes around the point, found by adding up the angles of its walls.
+// How many times the outline goes around the point, found by adding up the angles of its edges.
 fn turns_around(corners: [Point], point: Point) -> F64 {
   var total = 0.0
   for i, corner in corners {
@@ -70,14 +70,14 @@ fn turns_around(corners: [Point], point: Point) -> F64 {
 fn expect_same_as_angles(corners: [Point], point: Point) {
   require corners.size >= 1
 
-  walls = outline(corners)
-  if walls.all(wall => wall.distance(point) > 0) {
-    expect surrounds(walls, point) == (turns_around(corners, point) != 0.0)
+  edges = outline(corners)
+  if edges.all(edge => edge.distance(point) > 0) {
+    expect surrounds(edges, point) == (turns_around(corners, point) != 0.0)
   }
 }
 
-// On so small a grid, walls often cross or overlap, and corners are often level with the point.
-test "an outline surrounds the points that its walls make a full turn around" (grid: Corners) {
+// On so small a grid, edges often cross or overlap, and corners are often level with the point.
+test "an outline surrounds the points that its edges make a full turn around" (grid: Corners) {
   corners = grid.map(((x, y)) => at(Feet(x), Feet(y)))
   for x in -5..=5 {
     for y in -5..=5 { expect_same_as_angles(corners, at(Feet(x), Feet(y))) }

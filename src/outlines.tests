@@ -5,17 +5,17 @@ type Small = Int where 0 <= it <= 2
 type Spot = (Int, Int)
 type Written = List<(Small, Small)> where 3 <= it.size <= 7
 
-// On that grid, sides can only cross at a whole number of these steps along each of them.
+// On that grid, edges can only cross at a whole number of these steps along each of them.
 const steps = 120
 
-// The spots along a side, in those steps.
+// The spots along an edge, in those steps.
 fn spots_on(from: Spot, to: Spot) -> Set<Spot> {
   Set.of(List.filled_by(steps + 1, i => {
     (from.0 * (steps - i) + to.0 * i, from.1 * (steps - i) + to.1 * i)
   }))
 }
 
-// A plain model, which walks along the sides and notes the spots that they share.
+// A plain model, which walks along the edges and notes the spots that they share.
 fn follows_rules(written: [Spot]) -> Bool {
   var corners = List<Spot>()
   for spot in written {
@@ -25,11 +25,11 @@ fn follows_rules(written: [Spot]) -> Bool {
   if corners.last() == corners.first() { _ = corners.pop() }
 
   count = corners.size
-  sides = List.filled_by(count, i => spots_on(corners[i], corners[(i + 1) % count]))
+  edges = List.filled_by(count, i => spots_on(corners[i], corners[(i + 1) % count]))
   for j in 0..count {
     for i in 0..j {
       are_neighbors = j - i == 1 or j - i == count - 1
-      if sides[i].intersection(sides[j]).size != Int(are_neighbors) { return false }
+      if edges[i].intersection(edges[j]).size != Int(are_neighbors) { return false }
     }
   }
 
@@ -59,13 +59,13 @@ fn expect_verdict(points: Str, is_fine: Bool) {
   }
 }
 
-// On so small a grid, corners often repeat, line up or land on another side.
+// On so small a grid, corners often repeat, line up or land on another edge.
 test "a plan is refused exactly when its outline breaks the rules" (written: Written) {
   spots: List<Spot> = written.map(((x, y)) => (Int(x), Int(y)))
   expect_verdict(spots.map(((x, y)) => "{x},{y}").join(" "), follows_rules(spots))
 }
 
-test "either direction, a concave shape, a corner along a side and repeats are all fine" {
+test "either direction, a concave shape, a corner along an edge and repeats are all fine" {
   points = each(
     "0,0 9,0 0,9",
     "0,0 0,9 9,0",

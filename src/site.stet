@@ -62,6 +62,11 @@ pub fn Site.line_without_crowd(self) -> Name? {
 // Claims don't use the table's column for this, so that they'd show a slip in it.
 pub spec fn Feature.has_outline(self) -> Bool { @kind is :building | :crowd }
 
+// An edge joins each point to the next, and an outline has one more from the last to the first.
+pub spec fn Feature.edge_count(self) -> Int {
+  if @has_outline() { @points.size } else { @points.size - 1 }
+}
+
 // Whether any part of the line or the outline is less than `limit` hundredths of a foot away.
 pub spec fn Feature.comes_within(self, limit: Int, point: Point) -> Bool {
   last = @points.size - 1
@@ -72,8 +77,7 @@ pub spec fn Feature.comes_within(self, limit: Int, point: Point) -> Bool {
 
 // Whether a straight path crosses or touches the line or the outline.
 pub spec fn Feature.is_in_the_way(self, path: Segment) -> Bool {
-  edge_count = if @has_outline() { @points.size } else { @points.size - 1 }
-  any i in 0..edge_count { geometry.meets(geometry.wall_from(@points, i), path) }
+  any i in 0..@edge_count() { geometry.meets(geometry.edge_from(@points, i), path) }
 }
 
 // The distance from `point` to the line or the outline, rounded down.
@@ -86,9 +90,8 @@ pub fn Feature.distance(self, point: Point) -> Distance {
 // Whether any part of it is less than `limit` hundredths of a foot from the course, as that's
 // measured. `Course.distance` claims how its measure relates to the true distance.
 pub spec fn Feature.is_near_course(self, limit: Int, course: Course) -> Bool {
-  edge_count = if @has_outline() { @points.size } else { @points.size - 1 }
-  any i in 0..edge_count {
-    course.distance(geometry.wall_from(@points, i)).units < limit
+  any i in 0..@edge_count() {
+    course.distance(geometry.edge_from(@points, i)).units < limit
   }
 }
 
@@ -112,8 +115,8 @@ pub fn Feature.distance_from(self, course: Course) -> Distance {
 }
 
 fn Feature.edges(self) -> List<Segment> {
-  claim result.size == if @has_outline() { @points.size } else { @points.size - 1 }
-  claim every i, edge in result { edge == geometry.wall_from(@points, i) }
+  claim result.size == @edge_count()
+  claim every i, edge in result { edge == geometry.edge_from(@points, i) }
 
   if @kind.is_area { geometry.outline(@points) } else { geometry.path(@points) }
 }

@@ -97,13 +97,12 @@ proof fn whole_circle_is_clear(
   claim not feature.comes_within(separation.units, spot)
   claim not feature.is_in_the_way(walk) and not feature.is_area_around(spot)
 
-  edge_count = if feature.has_outline() { feature.points.size } else { feature.points.size - 1 }
-  prove every i in 0..edge_count {
-    edge = geometry.wall_from(feature.points, i)
+  prove every i in 0..feature.edge_count() {
+    edge = geometry.edge_from(feature.points, i)
     not is_near(edge, spot, separation.units) and not meets(edge, walk)
   } by {
-    edge_is_clear(circle, spot, geometry.wall_from(feature.points, i), separation.units)
+    edge_is_clear(circle, spot, geometry.edge_from(feature.points, i), separation.units)
   }
 
-  if feature.has_outline() { geometry.only_walls_divide(feature.points, walk) }
+  if feature.has_outline() { geometry.only_edges_divide(feature.points, walk) }
 }

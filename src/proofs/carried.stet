@@ -154,16 +154,15 @@ proof fn moved_circle_is_clear(
   claim not feature.is_area_around(spot)
 
   walk = Segment { from: circle.center, to: spot }
-  edge_count = if feature.has_outline() { feature.points.size } else { feature.points.size - 1 }
-  prove every i in 0..edge_count {
-    edge = geometry.wall_from(feature.points, i)
+  prove every i in 0..feature.edge_count() {
+    edge = geometry.edge_from(feature.points, i)
     not is_near(edge, spot, separation.units) and not meets(edge, walk)
   } by {
-    side = geometry.wall_from(feature.points, i)
-    gap = course.distance(side).units - circle.radius.units
-    edge_is_clear_after(circle, course, move, spot, side, gap)
-    prove side.distance(spot).units >= gap
+    edge = geometry.edge_from(feature.points, i)
+    gap = course.distance(edge).units - circle.radius.units
+    edge_is_clear_after(circle, course, move, spot, edge, gap)
+    prove edge.distance(spot).units >= gap
   }
 
-  if feature.has_outline() { geometry.only_walls_divide(feature.points, walk) }
+  if feature.has_outline() { geometry.only_edges_divide(feature.points, walk) }
 }

@@ -1,19 +1,19 @@
 // Why `surrounds` tells the inside of an outline from the outside.
 part of geometry
 
-proof fn side_gives_crossing(wall: Segment, point: Point) {
-  spec side = cross(wall.from, wall.to, point)
-  claim if wall.from.y <= point.y < wall.to.y { crossing(wall, point) == Int(side > 0) }
-  claim if wall.to.y <= point.y < wall.from.y { crossing(wall, point) == -Int(side < 0) }
+proof fn side_gives_crossing(edge: Segment, point: Point) {
+  spec side = cross(edge.from, edge.to, point)
+  claim if edge.from.y <= point.y < edge.to.y { crossing(edge, point) == Int(side > 0) }
+  claim if edge.to.y <= point.y < edge.from.y { crossing(edge, point) == -Int(side < 0) }
 
-  part = point.y.units - wall.from.y.units
-  whole = wall.to.y.units - wall.from.y.units
+  part = point.y.units - edge.from.y.units
+  whole = edge.to.y.units - edge.from.y.units
 
   // The spot to the east is the one that's level with the point.
-  if wall.from.y <= point.y < wall.to.y and side > 0 {
-    prove is_east_at(wall, Fraction { part, whole }, point)
-  } else if wall.to.y <= point.y < wall.from.y and side < 0 {
-    prove is_east_at(wall, Fraction { part: -part, whole: -whole }, point)
+  if edge.from.y <= point.y < edge.to.y and side > 0 {
+    prove is_east_at(edge, Fraction { part, whole }, point)
+  } else if edge.to.y <= point.y < edge.from.y and side < 0 {
+    prove is_east_at(edge, Fraction { part: -part, whole: -whole }, point)
   }
 }
 
@@ -27,49 +27,49 @@ spec fn sweep(walk: Segment, corner: Point) -> Int {
 }
 
 // Two segments meet if each has its ends on both sides of the other.
-proof fn straddling_meet(wall: Segment, walk: Segment) {
-  spec start = cross(wall.from, wall.to, walk.from)
-  spec end = cross(wall.from, wall.to, walk.to)
-  spec first = cross(walk.from, walk.to, wall.from)
-  spec second = cross(walk.from, walk.to, wall.to)
+proof fn straddling_meet(edge: Segment, walk: Segment) {
+  spec start = cross(edge.from, edge.to, walk.from)
+  spec end = cross(edge.from, edge.to, walk.to)
+  spec first = cross(walk.from, walk.to, edge.from)
+  spec second = cross(walk.from, walk.to, edge.to)
   claim if start != end
       and min(start, end) <= 0 <= max(start, end)
       and min(first, second) <= 0 <= max(first, second) {
-    meets(wall, walk)
+    meets(edge, walk)
   }
 
   // The four cross products say how far along each segment they meet.
   if end <= 0 <= start and first <= 0 <= second and start != end {
     whole = start - end
-    prove meets_at(wall, Fraction { part: -first, whole }, walk, Fraction { part: start, whole })
+    prove meets_at(edge, Fraction { part: -first, whole }, walk, Fraction { part: start, whole })
   } else if start <= 0 <= end and second <= 0 <= first and start != end {
     whole = end - start
-    prove meets_at(wall, Fraction { part: first, whole }, walk, Fraction { part: -start, whole })
+    prove meets_at(edge, Fraction { part: first, whole }, walk, Fraction { part: -start, whole })
   }
 }
 
-// A wall that the walk doesn't meet only gains or loses its crossing when the ray sweeps over one
+// An edge that the walk doesn't meet only gains or loses its crossing when the ray sweeps over one
 // of its corners.
-proof fn walk_past_wall(wall: Segment, walk: Segment) {
-  require not meets(wall, walk)
-  claim wall.winding(walk.from) - wall.winding(walk.to)
-    == sweep(walk, wall.to) - sweep(walk, wall.from)
+proof fn walk_past_edge(edge: Segment, walk: Segment) {
+  require not meets(edge, walk)
+  claim edge.winding(walk.from) - edge.winding(walk.to)
+    == sweep(walk, edge.to) - sweep(walk, edge.from)
 
-  straddling_meet(wall, walk)
+  straddling_meet(edge, walk)
 }
 
-// Each corner ends one wall and starts the next, so the changes cancel.
-proof fn walk_past_walls(corners: [Point], walk: Segment, count: Int) {
+// Each corner ends one edge and starts the next, so the changes cancel.
+proof fn walk_past_edges(corners: [Point], walk: Segment, count: Int) {
   require 0 <= count <= corners.size, corners.size > 0
-  require every wall in walls_of(corners) { not meets(wall, walk) }
+  require every edge in edges_of(corners) { not meets(edge, walk) }
   decreases count
 
-  spec walls = walls_of(corners)[..count]
-  claim walls.sum(wall => crossing(wall, walk.from)) - walls.sum(wall => crossing(wall, walk.to))
+  spec edges = edges_of(corners)[..count]
+  claim edges.sum(edge => crossing(edge, walk.from)) - edges.sum(edge => crossing(edge, walk.to))
     == sweep(walk, corners[if count < corners.size { count } else { 0 }]) - sweep(walk, corners[0])
 
   if count > 0 {
-    walk_past_walls(corners, walk, count - 1)
-    walk_past_wall(walls_of(corners)[count - 1], walk)
+    walk_past_edges(corners, walk, count - 1)
+    walk_past_edge(edges_of(corners)[count - 1], walk)
   }
 }

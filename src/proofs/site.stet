@@ -9,11 +9,10 @@ pub proof fn Feature.drift_bounds_distance(self, limit: Int, course: Course) {
   claim if @is_near_course(limit, course) { is_in_reach }
   claim if course.heading is none and is_in_reach { @is_near_course(limit, course) }
 
-  edge_count = if @has_outline() { @points.size } else { @points.size - 1 }
   reach = limit + course.length.units
 
-  prove every i in 0..edge_count {
-    edge = geometry.wall_from(@points, i)
+  prove every i in 0..@edge_count() {
+    edge = geometry.edge_from(@points, i)
     is_close = course.distance(edge).units < limit
     if is_near(edge, course.start, reach) {
       is_close or course.heading is not none
@@ -21,6 +20,6 @@ pub proof fn Feature.drift_bounds_distance(self, limit: Int, course: Course) {
       not is_close
     }
   } by {
-    winds.drift_bounds_distance(course, geometry.wall_from(@points, i), limit)
+    winds.drift_bounds_distance(course, geometry.edge_from(@points, i), limit)
   }
 }
