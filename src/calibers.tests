@@ -13,6 +13,7 @@ fn published(heading: Str) -> List<Text> {
 test "every figure is the one in README.md's table" {
   expect Caliber.all.map(caliber => number(caliber.inches)) == published("Caliber (inches)")
   expect Caliber.all.map(caliber => number(caliber.radius)) == published("Fallout radius (ft)")
-  expect Caliber.all.map(caliber => number(caliber.drift)) == published("Shift per degree (ft)")
+  expect Caliber.all.map(caliber => number(caliber.shift_per_degree))
+    == published("Shift per degree (ft)")
   expect Caliber.all.map(caliber => number(caliber.max_angle)) == published("Maximum angle")
 }

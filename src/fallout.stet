@@ -63,13 +63,14 @@ fn heading_part(trillionths: F64) -> HeadingPart {
   trillionths.trunc().to_int(low: -whole_step, high: whole_step) else panic("no sine is over 1")
 }
 
-// A drift times an angle times a heading's part has this many units in a hundredth of a foot.
+// A shift per degree times an angle times a heading's part has this many units in a hundredth of a
+// foot.
 pub const fine_units = 100 * whole_step
 
 // How far `center` is to the east and to the north of where it belongs, in those units. It belongs
-// along `step` from the rack, by the caliber's drift for each degree of aim.
+// along `step` from the rack, by the caliber's shift for each degree of aim.
 pub spec fn center_error(setup: Setup, step: Heading, center: Point) -> Step {
-  downrange = setup.caliber.drift.units * setup.angle.units
+  downrange = setup.caliber.shift_per_degree.units * setup.angle.units
   Step {
     east: (center.x.units - setup.x.units) * fine_units - downrange * step.east,
     north: (center.y.units - setup.y.units) * fine_units - downrange * step.north,
@@ -97,7 +98,7 @@ pub fn circle(setup: Setup) -> Circle {
     shift_is_within_radius(setup, heading(setup.bearing), result)
   }
 
-  downrange = i128(setup.caliber.drift.units * setup.angle.units)
+  downrange = i128(setup.caliber.shift_per_degree.units * setup.angle.units)
   step = heading(setup.bearing)
   east = downrange * step.east
   north = downrange * step.north

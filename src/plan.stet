@@ -31,14 +31,14 @@ pub spec fn Plan.is_valid(self) -> Bool {
 pub type InvalidPlan =
   | bad_line(line_number: Int, reason: Text)
   | no_separation
-  | no_spectators
+  | no_spectators_or_crowd
   | no_racks
 
 pub fn InvalidPlan.message(self) -> Text {
   match self {
     :bad_line(line_number, reason) => "line {line_number}: {reason}"
     :no_separation => "the plan has no 'separation' line"
-    :no_spectators => "the plan has no 'spectators' line and no 'crowd' line"
+    :no_spectators_or_crowd => "the plan has no 'spectators' line and no 'crowd' line"
     :no_racks => "the plan has no 'rack' line"
   }
 }
@@ -108,7 +108,7 @@ pub fn parse(text: Str) -> Plan {
 
   // With nothing to measure against, racks would pass without being checked.
   if not features.any(feature => feature.kind is :spectators | :crowd) {
-    fail InvalidPlan.no_spectators
+    fail InvalidPlan.no_spectators_or_crowd
   }
 
   if racks.is_empty() { fail InvalidPlan.no_racks }

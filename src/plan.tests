@@ -31,7 +31,7 @@ test "racks may come first, and comments, CR LF and a byte-order mark are ignore
 test "a plan needs one separation, a spectator line or a crowd area, and a rack" {
   expect parse("") fails :no_separation
   expect parse("spectators lawn 0,0 1,0") fails :no_separation
-  expect parse("separation 5\nbuilding barn 0,0 1,0 1,1") fails :no_spectators
+  expect parse("separation 5\nbuilding barn 0,0 1,0 1,1") fails :no_spectators_or_crowd
   expect parse("separation 5\ncrowd lawn 0,0 1,0 1,1\n{rack_a}") succeeds
   expect parse(site_lines) fails :no_racks
   expect parse(site_lines + "separation 1") fails :bad_line(4, "the separation is given twice")

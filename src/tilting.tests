@@ -31,7 +31,7 @@ test "the angle clears in the winds too" {
 }
 
 test "the maximum angle may be chosen, but never a steeper one" (caliber: Caliber) {
-  y = caliber.radius + 50 - caliber.drift * caliber.max_angle.to_int(:floor)
+  y = caliber.radius + 50 - caliber.shift_per_degree * caliber.max_angle.to_int(:floor)
   setup = Setup { ..rack(0, y, bearing: 0, angle: each(0, 1.5, 21, 90)), caliber }
   expect nearest_angle(setup, lawn_and()) == caliber.max_angle
   expect nearest_angle(Setup { ..setup, y: y - 0.01 }, lawn_and()) is none

@@ -43,7 +43,7 @@ proof fn shift_is_within_radius(setup: Setup, step: Heading, found: Circle) {
 
   claim found.covers(setup.position())
 
-  downrange = setup.caliber.drift.units * setup.angle.units
+  downrange = setup.caliber.shift_per_degree.units * setup.angle.units
   reach = setup.caliber.radius.units * fine_units
   scaled_heading(step, downrange, reach)
   offset = Step {
