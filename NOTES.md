@@ -21,8 +21,7 @@
 - The final layout has the separation, then the winds, then the spectator lines, crowd areas and buildings, then the racks, in the plan's order. The plan's comments aren't copied.
 
 ### Measuring
-- Rounding never helps a rack to pass. Distances are rounded down to 0.01 ft, and a circle whose center has to be rounded to the nearest 0.01 ft grows by 0.01 ft.
-- In a wind, rounding costs a rack at most 0.05 ft. A wind from `any`, from a multiple of 90 degrees or of speed 0 needs no rounding, and costs nothing extra.
+- Distances are rounded down to 0.01 ft, and a circle's center to the nearest 0.01 ft. A wind from `any`, from a multiple of 90 degrees or of speed 0 needs no rounding, and costs nothing extra.
 - A wind that only carries the fallout farther from something changes no figure for it, and is never blamed. Where that turns on a few millionths of a foot, and the arithmetic can't settle it, the figure is 0.01 ft lower.
 - A circle that's centered inside a building or a crowd area in calm air is also short by the distance to the nearest edge. That's rounded down too, so such a shortfall can be up to 0.01 ft low. One that a wind carries there is at a distance of 0, however far in it goes.
 - A rack's clearance from each thing is the worst among calm and the winds, and a tie goes to calm, and then to the earlier wind. A tie for `nearest` goes to the earliest in the plan, and `worst wind` is the one for that thing, even if a later thing is as near in calm air.
